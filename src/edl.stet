@@ -1,0 +1,143 @@
+// Reads the picture events of a CMX 3600 edit list.
+
+// One shot in the cut. Numbers and timecodes are kept as the list has them.
+pub data Event {
+  number: Text,
+  reel: Text,
+  clip: Text = "",
+  scene: Text? = none,
+  source_in: Text,
+  source_out: Text,
+  record_in: Text,
+  record_out: Text,
+}
+
+pub type ReadError = bad_event(line: Int) | no_events
+
+pub ReadError is Shown {
+  fn text(self) -> LogLine {
+    match self {
+      :bad_event(line) =>
+        "line {line}: expected an event's number, reel, track, transition and four timecodes"
+      :no_events => "it has no picture events"
+    }
+  }
+}
+
+// Returns the events that can take a grade, in the list's order.
+pub fn read_events(text: Str) -> List<Event> {
+  // A dissolve or a wipe has two lines with one number, and its comments come after both.
+  var shots = List<Event>(), same_number = List<Event>()
+  for index, line in text.replace("\r\n", "\n").replace("\r", "\n").lines() {
+    if line.trim().strip_prefix("*") is some(comment) {
+      apply_comment(edit same_number, comment)
+    } else if line.trim().get(0) is some('0'..='9') {
+      (event, has_picture) = parse_event(line) else fail ReadError.bad_event(index + 1)
+      if same_number.last()?.number != event.number { shots.append(replace(edit same_number, [])) }
+      if has_picture { same_number.push(event) }
+    }
+  }
+
+  shots.append(same_number)
+
+  var events = List<Event>(), seen = Set<List<Text>>()
+  for shot in shots {
+    // The outgoing side of a dissolve has no length. It only repeats the end of the shot before.
+    if shot.is_black() or shot.record_in == shot.record_out or seen.has(shot.key()) { continue }
+    seen.add(shot.key())
+    events.push(Event { ..shot, scene: shot.scene else slate_scene(shot.clip) })
+  }
+
+  if events.is_empty() { fail ReadError.no_events }
+  events
+}
+
+// What tells one event from another. The scene is left out, since an editor may add it later.
+pub fn Event.key(self) -> List<Text> {
+  [@number, @reel, @clip, @source_in, @source_out, @record_in, @record_out]
+}
+
+fn Event.is_black(self) -> Bool { @reel.upper_ascii() is "BL" | "BLK" | "BLACK" }
+
+// Returns the line's event, and whether it has picture.
+fn parse_event(line: Str) -> (Event, Bool)? {
+  words = line.words().list()
+  if words.size < 8 { return none }
+  times = words[words.size - 4..]
+  if not times.all(time => is_timecode(time)) { return none }
+
+  // Some tools write reel names with spaces, so the track is found from the transition after it.
+  transition_at = 3 + try words[3..words.size - 4].find_last_where(word => is_transition(word))
+  track = words[transition_at - 1]
+  event = Event {
+    number: words[0],
+    reel: words[1..transition_at - 1].join(" "),
+    source_in: times[0],
+    source_out: times[1],
+    record_in: times[2],
+    record_out: times[3],
+  }
+
+  (event, try track_has_picture(track))
+}
+
+// Returns none if the word isn't a track, such as V, B (both), A2 or AA/V.
+fn track_has_picture(word: Str) -> Bool? {
+  if word == "NONE" { return false }
+  if not word.bytes.all(byte => byte is 'A' | 'B' | 'V' | '/' | '0'..='9') { return none }
+  word == "B" or word.has('V')
+}
+
+// A cut, a dissolve, a key or a numbered wipe.
+fn is_transition(word: Str) -> Bool {
+  word is "C" | "D" | "K" | "KB" | "KO"
+    or (word.strip_prefix("W") is some(code) and is_number(code))
+}
+
+fn is_timecode(word: Str) -> Bool {
+  separators = ascii_set(":;.,")
+  fields = word.split_in(separators).list()
+  fields.size == 4 and fields.all(field => field.size >= 2 and is_number(field))
+}
+
+fn is_number(word: Str) -> Bool {
+  not word.is_empty() and word.bytes.all(byte => byte.is_digit())
+}
+
+// `shots` are the picture lines of the event that the comment follows.
+fn apply_comment(edit shots: List<Event>, comment: Str) {
+  (label, some(rest)) = comment.cut(':') else return
+  value = rest.trim()
+  if shots.is_empty() or value.is_empty() { return }
+
+  last = shots.size - 1
+  match label.trim().upper_ascii() {
+    "FROM CLIP NAME" => if shots.find_where(shot => shot.clip.is_empty() and not shot.is_black())
+        is some(at) {
+      shots[at].clip = value
+    }
+    "TO CLIP NAME" => shots[last].clip = value
+    "SCENE" => if shots.find_last_where(shot => not shot.is_black()) is some(at) {
+      shots[at].scene = value
+    }
+    else => {}
+  }
+}
+
+// Returns the scene of a clip that's named after its slate, as 12 is for "12A-3" or "SC012_TK3".
+// The sizes are kept short so that a camera's name or a date isn't taken for a slate.
+fn slate_scene(clip: Str) -> Text? {
+  separators = ascii_set("-_/ .")
+  letters = ascii_set_where(byte => byte is 'A'..='Z')
+  name = clip.upper_ascii()
+  parts = name.trim_prefix("SC").split_in(separators).filter(part => not part.is_empty())
+  [slate, take_number, ..] = parts else return none
+
+  digits = slate[..slate.find_in(letters) else slate.size]
+  setup = slate[digits.size..]
+  if digits.size > 3 or setup.size > 2 or setup.skip(0, letters) < setup.size { return none }
+
+  count = take_number.trim_prefix("TK").trim_prefix("T")
+  if count.size > 2 or not is_number(count) { return none }
+  "{try digits.parse_digits(10)}"
+}

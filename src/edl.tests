@@ -1,0 +1,108 @@
+const times = "01:00:00:00 01:00:05:00 10:00:00:00 10:00:05:00"
+const no_length = "01:00:05:00 01:00:05:00 10:00:05:00 10:00:05:00"
+
+// Returns the number, reel, clip and scene of each event.
+fn summary(lines: [Str]) -> List<Text> {
+  read_events(lines.join("\n"))
+    .map(event => "{event.number}|{event.reel}|{event.clip}|{event.scene else "-"}")
+}
+
+test "a cut is read with its comments, whatever the line endings" {
+  ending = each("\n", "\r\n", "\r")
+  lines = [
+    "\u{feff}TITLE: REEL 1",
+    "FCM: NON-DROP FRAME",
+    "",
+    "001  A001C003 V     C        {times}",
+    "M2   A001C003       048.0    01:00:00:00",
+    "* FROM CLIP NAME:  Kitchen: wide.mov ",
+    "*SCENE: 12",
+  ]
+  expect read_events(lines.join(ending)) == [
+    Event {
+      number: "001",
+      reel: "A001C003",
+      clip: "Kitchen: wide.mov",
+      scene: "12",
+      source_in: "01:00:00:00",
+      source_out: "01:00:05:00",
+      record_in: "10:00:00:00",
+      record_out: "10:00:05:00",
+    },
+  ]
+}
+
+test "a dissolve or a wipe is one event, named after the incoming clip" {
+  transition = each("D 030", "W001 030")
+  expect summary([
+    "002 A001 V C {no_length}",
+    "002 B002 V {transition} {times}",
+    "* FROM CLIP NAME: outgoing",
+    "* TO CLIP NAME: incoming",
+  ]) == ["002|B002|incoming|-"]
+}
+
+test "black is left out, and doesn't take or give a name" {
+  expect summary([
+    "001 BL V C {no_length}",
+    "001 A001 V D 030 {times}",
+    "* FROM CLIP NAME: fades in",
+    "002 A002 V C {times}",
+    "002 BL V D 030 {times}",
+    "* FROM CLIP NAME: fades out",
+    "* TO CLIP NAME: BL",
+    "* SCENE: 4",
+  ]) == ["001|A001|fades in|-", "002|A002|fades out|4"]
+}
+
+test "sound is left out, along with its comments" {
+  expect summary([
+    "001 A001 AA/V C {times}",
+    "002 MUSIC A2 C {times}",
+    "* FROM CLIP NAME: theme.wav",
+    "003 A003 B C {times}",
+    "003 A003 NONE C {times}",
+    "* FROM CLIP NAME: both",
+  ]) == ["001|A001||-", "003|A003|both|-"]
+}
+
+test "a reel's name may have spaces, even before a letter that could be a transition" {
+  expect summary(["1 DAY 2 V C {times}", "2 DAY 2 CAM C V C {times}", "3 CAM A C V K B {times}"])
+    == ["1|DAY 2||-", "2|DAY 2 CAM C||-", "3|CAM A C||-"]
+}
+
+test "an event that's listed twice counts once, but a number may be used again" {
+  expect summary(["1 A V C {times}", "1 A V C {times}", "1 B V C {times}"]) == ["1|A||-", "1|B||-"]
+}
+
+test "a scene comment comes before the slate" {
+  expect summary(["1 A V C {times}", "* FROM CLIP NAME: 12A-3"]) == ["1|A|12A-3|12"]
+  expect summary(["1 A V C {times}", "* SCENE: 9B", "* FROM CLIP NAME: 12A-3"]) == ["1|A|12A-3|9B"]
+}
+
+test "a slate gives its scene" {
+  expect slate_scene(each("12-3", "12A-3", "12aa/03", "SC012_TK3", "sc_12B_t3.mov")) == "12"
+}
+
+test "other names give no scene" {
+  expect slate_scene(each("", "12", "A001C003_2", "20260101_12", "001_0042", "12 Angry", "é-1"))
+    is none
+}
+
+test "a damaged event is refused, with its line" {
+  line = each(
+    "002 A001 V C 01:00:00:00 01:00:05:00 10:00:00:00",
+    "002 A001 V C 01:00:00:00 01:00:05:00 10:00:00:00 10:00:05",
+    "002 A001 V X {times}",
+    "002 A001 Q C {times}",
+    "002 V C {times}",
+  )
+  expect summary(["001 A001 V C {times}", line]) fails :bad_event(2)
+}
+
+expect read_events("") fails :no_events
+expect summary(["001 MUSIC A C {times}"]) fails :no_events
+
+test "no text makes the reader panic" (reel: Text, clip: Text) {
+  _ = summary(["001 {reel} V C {times}", "* FROM CLIP NAME: {clip}"]) catch _ { [] }
+}
