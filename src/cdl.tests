@@ -1,0 +1,66 @@
+const collection = """
+  <?xml version="1.0" encoding="UTF-8"?>
+  <ColorCorrectionCollection xmlns="urn:ASC:CDL:v1.01">
+    <ColorCorrection id=" a001c0 ">
+      <SOPNode>
+        <Description>warm</Description>
+        <Slope>1.100000 1.0
+          0.9</Slope>
+        <Offset>-0.01 0 1e-3</Offset>
+        <Power>1 1 1.2</Power>
+      </SOPNode>
+      <SatNode><Saturation>0.80</Saturation></SatNode>
+    </ColorCorrection>
+    <ColorCorrection id="a001c0"><SATNode><Saturation>0</Saturation></SATNode></ColorCorrection>
+  </ColorCorrectionCollection>
+  """
+
+fn identifiers(document: Str) -> List<Text> {
+  read_corrections(document, "day.1.cdl").map(correction => correction.identifier)
+}
+
+test "grades keep their digits, and two may have one identifier" {
+  found = read_corrections(collection, "day1.ccc")
+  expect found.map(each_one => (each_one.identifier, each_one.sop(), each_one.saturation)) == [
+    ("a001c0", "(1.100000 1.0 0.9)(-0.01 0 1e-3)(1 1 1.2)", "0.80"),
+    ("a001c0", "(1 1 1)(0 0 0)(1 1 1)", "0"),
+  ]
+  expect found.all(correction => correction.file == "day1.ccc")
+}
+
+test "a grade with no id goes by its media, or else by its file" {
+  expect identifiers("""
+    <ColorDecisionList>
+      <ColorDecision><ColorCorrection/><MediaRef ref="cards/A001C003.mov"/></ColorDecision>
+      <ColorDecision><MediaRef ref="B002.mov"/><ColorCorrection id="own"/></ColorDecision>
+      <ColorDecision><ColorCorrection id=" "/></ColorDecision>
+    </ColorDecisionList>
+    """)
+    == ["A001C003.mov", "own", "day.1"]
+}
+
+test "a value that isn't the right count of numbers is refused, with its line" {
+  damaged = collection.replace("-0.01 0 1e-3", each("", "0 0", "0 0 0 0", "0 0 nan", "0,1 0 0"))
+  expect identifiers(damaged) fails scan.ParseError {
+    message: "<Offset> needs 3 numbers",
+    line: 8,
+    ..,
+  }
+}
+
+test "a value in the wrong place is refused" {
+  slope = "<Slope>1 1 1</Slope>"
+  expect identifiers(
+    each(slope, "<ColorCorrection>{slope}</ColorCorrection>")
+  ) fails scan.ParseError { message: "<Slope> isn't in a node of a <ColorCorrection>", .. }
+}
+
+test "a file with no grade is refused" {
+  expect identifiers(each("", "TITLE: REEL 1", "<html/>")) fails scan.ParseError { .. }
+}
+
+test "a file that's cut short is refused wherever the cut is" {
+  for size in 0..collection.size {
+    expect identifiers(collection[..size]) fails scan.ParseError { .. }
+  }
+}
