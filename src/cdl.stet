@@ -15,6 +15,9 @@ pub data Correction {
 // The slope, offset and power, as edit lists and ALE files write them.
 pub fn Correction.sop(self) -> Text { "({@slope})({@offset})({@power})" }
 
+// What tells one grade from another. The file is left out, since it may be renamed or merged.
+pub fn Correction.key(self) -> List<Text> { [@identifier, @sop(), @saturation] }
+
 // Returns the file's grades in order. `file` is its name, without a folder.
 pub fn read_corrections(document: Str, file: Str) -> List<Correction> {
   found = read_elements(document)

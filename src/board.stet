@@ -1,0 +1,150 @@
+// The grades, the events and the pairings between them. Every rule about pairing is here.
+import idmap { Groups, Id, IdMap }
+import ./cdl { Correction }
+import ./edl { Event }
+
+pub data Grade {
+  correction: Correction,
+  // Mangling can leave grades with the same identifier and values. This counts them, from 1.
+  occurrence: Size,
+}
+
+pub type Board {
+  pub readonly grades: IdMap<Grade> = IdMap.new(),
+  pub readonly events: IdMap<Event> = IdMap.new(),
+  pub readonly links: Groups<Grade, Event> = Groups.new(),
+  // A removal reorders an IdMap, so these keep the order of the files.
+  pub readonly grade_order: List<Id<Grade>> = [],
+  pub readonly event_order: List<Id<Event>> = [],
+  pub readonly removed_grades: List<Grade> = [],
+  pub readonly removed_events: List<Event> = [],
+}
+  // Both sides of a pairing are on the board, so whatever was removed has left none behind.
+  claim @links.joins(@grades, @events)
+
+  // A grade is attached to at most one event.
+  claim every first: Id<Event> {
+    every second: Id<Event> {
+      if @links.owner_of(first) is some(grade) and @links.owner_of(second) == grade {
+        first == second
+      }
+    }
+  }
+
+  claim every grade: Id<Grade> { @grade_order.has(grade) == @grades.has(grade) }
+  claim every event: Id<Event> { @event_order.has(event) == @events.has(event) }
+
+// An event has at most one grade.
+pub proof fn one_grade_each(board: Board, event: Id<Event>, first: Id<Grade>, second: Id<Grade>) {
+  require board.links.members_of(first).has(event), board.links.members_of(second).has(event)
+  claim first == second
+}
+
+pub fn Board.new(corrections: [Correction], events: [Event]) -> Board {
+  var board = Board {}, seen = Map<List<Text>, Int>()
+  for correction in corrections {
+    seen.increment(correction.key())
+    board.add_grade(Grade { correction, occurrence: seen[correction.key()] })
+  }
+
+  for event in events { board.add_event(event) }
+  board
+}
+
+fn Board.add_grade(edit self, take grade: Grade) { @grade_order.push(@grades.add(grade)) }
+fn Board.add_event(edit self, take event: Event) { @event_order.push(@events.add(event)) }
+
+pub fn Board.grade_of(self, event: Id<Event>) -> Id<Grade>? { @links.owner_of(event) }
+pub fn Board.events_of(self, grade: Id<Grade>) -> [Id<Event>] { @links.members_of(grade) }
+
+// Gives the event this grade, in place of any that it had. The grade leaves its earlier event.
+pub fn Board.pair(edit self, grade: Id<Grade>, event: Id<Event>) {
+  require @grades.has(grade), @events.has(event)
+  claim @grade_of(event) == grade
+  claim every other: Id<Event> {
+    was = (old self).grade_of(other)
+    other == event or @grade_of(other) == if was == grade { none } else { was }
+  }
+
+  claim identical(self, Board { ..old self, links: @links })
+
+  _ = @links.remove_owner(grade)
+  @links.put(grade, event)
+}
+
+pub fn Board.unpair_event(edit self, event: Id<Event>) {
+  claim every other: Id<Event> {
+    @grade_of(other) == if other == event { none } else { (old self).grade_of(other) }
+  }
+
+  claim identical(self, Board { ..old self, links: @links })
+
+  _ = @links.remove_member(event)
+}
+
+pub fn Board.unpair_grade(edit self, grade: Id<Grade>) {
+  claim every event: Id<Event> {
+    was = (old self).grade_of(event)
+    @grade_of(event) == if was == grade { none } else { was }
+  }
+
+  claim identical(self, Board { ..old self, links: @links })
+
+  _ = @links.remove_owner(grade)
+}
+
+pub fn Board.remove_grade(edit self, grade: Id<Grade>) {
+  require @grades.has(grade)
+  claim not @grades.has(grade) and identical(@events, old @events)
+  claim every other: Id<Grade> {
+    other == grade or identical(@grades.get(other), (old self).grades.get(other))
+  }
+
+  claim every event: Id<Event> {
+    was = (old self).grade_of(event)
+    @grade_of(event) == if was == grade { none } else { was }
+  }
+
+  @removed_grades.push(@grades.at(grade))
+  _ = @links.remove_owner(grade)
+  _ = @grades.remove(grade)
+  @grade_order.retain(other => other != grade)
+}
+
+pub fn Board.remove_event(edit self, event: Id<Event>) {
+  require @events.has(event)
+  claim not @events.has(event) and identical(@grades, old @grades)
+  claim every other: Id<Event> {
+    other == event or identical(@events.get(other), (old self).events.get(other))
+  }
+
+  claim every other: Id<Event> {
+    @grade_of(other) == if other == event { none } else { (old self).grade_of(other) }
+  }
+
+  @removed_events.push(@events.at(event))
+  _ = @links.remove_member(event)
+  _ = @events.remove(event)
+  @event_order.retain(other => other != event)
+}
+
+pub fn Board.unmatched_grades(self) -> List<Id<Grade>> {
+  claim every grade: Id<Grade> {
+    result.has(grade)
+      == (@grades.has(grade) and every event: Id<Event> { @grade_of(event) != grade })
+  }
+
+  prove every grade in @grade_order {
+    if @events_of(grade).size > 0 { @grade_of(@events_of(grade)[0]) == grade }
+  }
+
+  @grade_order.filter(grade => @events_of(grade).is_empty())
+}
+
+pub fn Board.unmatched_events(self) -> List<Id<Event>> {
+  claim every event: Id<Event> {
+    result.has(event) == (@events.has(event) and @grade_of(event) is none)
+  }
+
+  @event_order.filter(event => @grade_of(event) is none)
+}

@@ -1,0 +1,39 @@
+import ./samples { pairings, sample_board, sample_corrections }
+
+fn Board.pair_at(edit self, grade: Size, event: Size) {
+  @pair(@grade_order[grade], @event_order[event])
+}
+
+test "a grade that's paired again moves" {
+  var board = sample_board()
+  board.pair_at(0, 0)
+  board.pair_at(0, 2)
+  expect pairings(board) == "--0-"
+}
+
+test "an event's new grade leaves the old one unmatched" {
+  var board = sample_board()
+  board.pair_at(0, 0)
+  board.pair_at(1, 0)
+  expect pairings(board) == "1---"
+  expect board.unmatched_grades() == [board.grade_order[0], board.grade_order[2]]
+  expect board.unmatched_events() == board.event_order[1..]
+}
+
+test "a removal frees the other side, and keeps the order of the rest" {
+  var board = sample_board()
+  board.pair_at(0, 1)
+  board.pair_at(1, 0)
+  board.remove_grade(board.grade_order[0])
+  expect pairings(board) == "0---"
+
+  board.remove_event(board.event_order[0])
+  expect pairings(board) == "---" and board.unmatched_grades() == board.grade_order
+  expect board.event_order.map(event => board.events.at(event).number) == ["002", "003", "004"]
+}
+
+test "grades that can't be told apart are counted" {
+  first = sample_corrections()[0]
+  board = Board.new([first, Correction { ..first, saturation: "2" }, first], [])
+  expect board.grades.values.map(grade => grade.occurrence) == [1, 1, 2]
+}
