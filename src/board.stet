@@ -7,7 +7,10 @@ pub data Grade {
   correction: Correction,
   // Mangling can leave grades with the same identifier and values. This counts them, from 1.
   occurrence: Size,
+  shared_scene: Text? = none,
 }
+
+pub type Refusal = outside_scene | on_several_events | not_shared
 
 pub type Board {
   pub readonly grades: IdMap<Grade> = IdMap.new(),
@@ -22,12 +25,19 @@ pub type Board {
   // Both sides of a pairing are on the board, so whatever was removed has left none behind.
   claim @links.joins(@grades, @events)
 
-  // A grade is attached to at most one event.
+  // A grade is attached to at most one event, unless it's shared.
   claim every first: Id<Event> {
     every second: Id<Event> {
       if @links.owner_of(first) is some(grade) and @links.owner_of(second) == grade {
-        first == second
+        first == second or @grades.get(grade)?.shared_scene is not none
       }
+    }
+  }
+
+  // A shared grade is attached only within its scene.
+  claim every event: Id<Event> {
+    if @links.owner_of(event) is some(grade) and @grades.get(grade)?.shared_scene is some(scene) {
+      @events.get(event)?.scene == scene
     }
   }
 
@@ -57,19 +67,90 @@ fn Board.add_event(edit self, take event: Event) { @event_order.push(@events.add
 pub fn Board.grade_of(self, event: Id<Event>) -> Id<Grade>? { @links.owner_of(event) }
 pub fn Board.events_of(self, grade: Id<Grade>) -> [Id<Event>] { @links.members_of(grade) }
 
-// Gives the event this grade, in place of any that it had. The grade leaves its earlier event.
+pub fn Board.can_pair(self, grade: Id<Grade>, event: Id<Event>) -> Bool {
+  require @grades.has(grade), @events.has(event)
+
+  scene = @grades.at(grade).shared_scene else return true
+  @events.at(event).scene == scene
+}
+
+// Gives the event this grade, in place of any that it had. Unless the grade is shared, it leaves
+// its earlier event.
 pub fn Board.pair(edit self, grade: Id<Grade>, event: Id<Event>) {
   require @grades.has(grade), @events.has(event)
-  claim @grade_of(event) == grade
-  claim every other: Id<Event> {
-    was = (old self).grade_of(other)
-    other == event or @grade_of(other) == if was == grade { none } else { was }
+  claim fails
+    == (@grades.at(grade).shared_scene is some(scene) and @events.at(event).scene != scene)
+  claim if fails { identical(self, old self) } else { @grade_of(event) == grade }
+  claim if succeeds {
+    every other: Id<Event> {
+      was = (old self).grade_of(other)
+      moves = was == grade and @grades.at(grade).shared_scene is none
+      other == event or @grade_of(other) == if moves { none } else { was }
+    }
   }
 
   claim identical(self, Board { ..old self, links: @links })
 
-  _ = @links.remove_owner(grade)
+  if not @can_pair(grade, event) { fail Refusal.outside_scene }
+  if @grades.at(grade).shared_scene is none { _ = @links.remove_owner(grade) }
   @links.put(grade, event)
+}
+
+// Marks the grade as shared across the scene. It attaches it to nothing new.
+pub fn Board.share(edit self, grade: Id<Grade>, scene: Str) {
+  require @grades.has(grade)
+  claim fails == any event in (old self).events_of(grade) { @events.at(event).scene != scene }
+  claim if fails { identical(self, old self) } else { @grades.at(grade).shared_scene == scene }
+  claim only_marks(old self, self, grade)
+
+  if @events_of(grade).any(event => @events.at(event).scene != scene) { fail Refusal.outside_scene }
+  @grades.at(grade).shared_scene = scene
+}
+
+// This refuses a grade that's on several events, since only the editor knows which should keep it.
+pub fn Board.unshare(edit self, grade: Id<Grade>) {
+  require @grades.has(grade)
+  claim fails == (@events_of(grade).size > 1)
+  claim if fails { identical(self, old self) } else { @grades.at(grade).shared_scene is none }
+  claim only_marks(old self, self, grade)
+
+  if @events_of(grade).size > 1 { fail Refusal.on_several_events }
+  @grades.at(grade).shared_scene = none
+}
+
+// True if no pairing, event or other grade has changed.
+spec fn only_marks(before: Board, after: Board, grade: Id<Grade>) -> Bool {
+  identical(after, Board { ..before, grades: after.grades }) and every other: Id<Grade> {
+    other == grade or identical(after.grades.get(other), before.grades.get(other))
+  }
+}
+
+// Attaches a shared grade to each event in its scene that has no grade.
+pub fn Board.fill_scene(edit self, grade: Id<Grade>) {
+  require @grades.has(grade)
+  claim fails == (@grades.at(grade).shared_scene is none)
+  claim if fails { identical(self, old self) }
+  claim if @grades.at(grade).shared_scene is some(scene) {
+    every event: Id<Event> {
+      was = (old self).grade_of(event)
+      is_filled = was is none and @events.get(event)?.scene == scene
+      @grade_of(event) == if is_filled { some(grade) } else { was }
+    }
+  }
+
+  claim identical(self, Board { ..old self, links: @links })
+
+  if @grades.at(grade).shared_scene is none { fail Refusal.not_shared }
+  ungraded = @unmatched_events()
+  for done, event in ungraded {
+    invariant every other: Id<Event> {
+      is_filled =
+        ungraded[..done].has(other) and @events.get(other)?.scene == @grades.at(grade).shared_scene
+      @grade_of(other) == if is_filled { some(grade) } else { (old self).grade_of(other) }
+    }
+
+    if @can_pair(grade, event) { @links.put(grade, event) }
+  }
 }
 
 pub fn Board.unpair_event(edit self, event: Id<Event>) {

@@ -37,3 +37,23 @@ test "grades that can't be told apart are counted" {
   board = Board.new([first, Correction { ..first, saturation: "2" }, first], [])
   expect board.grades.values.map(grade => grade.occurrence) == [1, 1, 2]
 }
+
+test "a shared grade stays on several events, but only in its scene" {
+  var board = sample_board()
+  board.share(board.grade_order[0], "12")
+  board.pair_at(0, 0)
+  board.pair_at(0, 1)
+  expect board.pair_at(0, each(2, 3)) fails :outside_scene
+  expect board.share(board.grade_order[0], "14") fails :outside_scene
+  expect board.unshare(board.grade_order[0]) fails :on_several_events
+  expect pairings(board) == "00--"
+}
+
+test "filling a scene leaves an event's own grade alone" {
+  var board = sample_board()
+  board.pair_at(1, 0)
+  expect board.fill_scene(board.grade_order[0]) fails :not_shared
+  board.share(board.grade_order[0], "12")
+  board.fill_scene(board.grade_order[0])
+  expect pairings(board) == "10--"
+}
