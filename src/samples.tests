@@ -2,6 +2,7 @@
 import ./board { Board }
 import ./cdl { Correction }
 import ./edl { Event }
+import ./history { Change, History }
 
 pub fn sample_event(number: Int, reel: Str, clip: Str, scene: Text?) -> Event {
   Event {
@@ -43,4 +44,43 @@ pub fn pairings(board: Board) -> Text {
       "{board.grade_order.find(grade) else panic("a pairing's grade is missing")}"
     })
     .join("")
+}
+
+pub type GradeAt = Int where 0 <= it < 3
+pub type EventAt = Int where 0 <= it < 4
+
+pub table Scene | text: Str {
+  kitchen       | "12"
+  street        | "14"
+}
+
+// A change to the sample board, by the positions that its grades and events start with.
+pub type Step =
+  | pair(GradeAt, EventAt)
+  | unpair_grade(GradeAt)
+  | unpair_event(EventAt)
+  | share(GradeAt, Scene)
+  | unshare(GradeAt)
+  | fill_scene(GradeAt)
+  | remove_grade(GradeAt)
+  | remove_event(EventAt)
+
+// Returns false if the step is refused, or names something that has been removed.
+pub fn take_step(edit history: History, start: Board, step: Step) -> Bool {
+  (grades, events) = (start.grade_order, start.event_order)
+  (change, grade, event): (Change, Int?, Int?) = match step {
+    :pair(g, e) => (:pair(grades[g], events[e]), g, e)
+    :unpair_grade(g) => (:unpair_grade(grades[g]), g, none)
+    :unpair_event(e) => (:unpair_event(events[e]), none, e)
+    :share(g, scene) => (:share(grades[g], scene.text), g, none)
+    :unshare(g) => (:unshare(grades[g]), g, none)
+    :fill_scene(g) => (:fill_scene(grades[g]), g, none)
+    :remove_grade(g) => (:remove_grade(grades[g]), g, none)
+    :remove_event(e) => (:remove_event(events[e]), none, e)
+  }
+
+  if grade is some(at) and not history.board.grades.has(grades[at]) { return false }
+  if event is some(at) and not history.board.events.has(events[at]) { return false }
+  history.apply(change) catch _ { return false }
+  true
 }
