@@ -1,0 +1,60 @@
+import ./cdl { Correction }
+import ./samples { sample_board, sample_event }
+
+// Returns the numbers of the ranked events, as in "2 1".
+fn ranked(board: Board, grade: Size, typed: Str) -> Text {
+  rank(board, board.grade_order[grade], typed)
+    .map(event => board.events.at(event).number.trim_chars("0"))
+    .join(" ")
+}
+
+test "fragments of a reel or a clip match in any case, order and punctuation" {
+  typed = each("c007", "CLOSE", "KitClo", "close a001", "a001_c007", "kitchen-close", "clöse")
+  expect ranked(sample_board(), 2, typed) == "2"
+}
+
+test "a name without the typed letters is left out" { expect ranked(sample_board(), 2, "zz") == "" }
+
+test "a run of letters beats scattered ones" {
+  board = Board.new(
+    [Correction { identifier: "x", file: "x.cc" }],
+    [sample_event(1, "A001C013", "", none), sample_event(2, "A001C003", "", none)],
+  )
+  expect ranked(board, 0, "003") == "2 1"
+}
+
+test "with nothing typed, every event is listed, and those like the identifier lead" {
+  expect ranked(sample_board(), 1, each("", " ")) == "3 1 2 4"
+  expect ranked(sample_board(), 2, "") == "1 2 3 4"
+}
+
+test "in a tie, an event with no grade comes first" {
+  var board = sample_board()
+  expect ranked(board, 0, "kitchen") == "1 2"
+  board.pair(board.grade_order[1], board.event_order[0])
+  expect ranked(board, 0, "kitchen") == "2 1"
+}
+
+test "a shared grade is offered only its scene" {
+  var board = sample_board()
+  board.share(board.grade_order[1], "12")
+  expect ranked(board, 1, "") == "1 2" and ranked(board, 1, "street") == ""
+}
+
+test "highlights are split between the reel and the clip" {
+  grade = sample_board().grades.values[0]
+  event = sample_event(1, "A001C003", "Café_wide", none)
+  expect highlights(grade, "WIDE a0", event) == Highlights { reel: [0, 1], clip: [6, 7, 8, 9] }
+  expect highlights(grade, "", event) == Highlights { reel: [0, 1, 2, 3, 4, 5], clip: [] }
+}
+
+test "an event is found by its own clip name, whatever that is" (clip: Text) {
+  board = Board.new([Correction { identifier: "", file: "" }], [sample_event(1, "A", clip, none)])
+  expect ranked(board, 0, clip) == "1"
+}
+
+test "names that lowering or folding would change are found too" {
+  clip = each("Straße", "STRAẞE", "İstanbul", "ΟΔΟΣ", "ØRESUND", "Москва")
+  board = Board.new([Correction { identifier: "", file: "" }], [sample_event(1, "A", clip, none)])
+  expect ranked(board, 0, clip) == "1"
+}
