@@ -10,6 +10,9 @@ pub data Grade {
   shared_scene: Text? = none,
 }
 
+// No two grades on a board have the same key.
+pub fn Grade.key(self) -> List<Text> { @correction.key() + ["{@occurrence}"] }
+
 pub type Refusal = outside_scene | on_several_events | not_shared
 
 pub type Board {
@@ -207,6 +210,15 @@ pub fn Board.remove_event(edit self, event: Id<Event>) {
   _ = @links.remove_member(event)
   _ = @events.remove(event)
   @event_order.retain(other => other != event)
+}
+
+// Returns each pairing, in the order of the cut.
+pub fn Board.pairs(self) -> List<(Id<Grade>, Id<Event>)> {
+  claim every grade: Id<Grade> {
+    every event: Id<Event> { result.has((grade, event)) == (@grade_of(event) == grade) }
+  }
+
+  @event_order.filter_map(event => (try @grade_of(event), event))
 }
 
 pub fn Board.unmatched_grades(self) -> List<Id<Grade>> {
