@@ -1,12 +1,35 @@
 // The state of the interface, and what the editor can do to it. This module uses no ports.
 import idmap { Id }
-import ./board { Board, Grade }
+import ./board { Board, Grade, Refusal }
 import ./edl { Event }
-import ./history { History }
+import ./history { Change, History }
+import ./ranking
 
 pub type Tab = grades | events
 
-pub data App { history: History, tab: Tab = :grades, grade_row: Size = 0, event_row: Size = 0 }
+// A search for one grade's event. The board doesn't change while it's open.
+pub data Picker { grade: Id<Grade>, typed: Text = "", matches: List<Id<Event>>, row: Size = 0 }
+
+// A change that waits for a yes or a no.
+pub data Question { text: Text, change: Change }
+
+pub type Notice = done(Text) | refused(Text)
+
+pub data App {
+  history: History,
+  tab: Tab = :grades,
+  grade_row: Size = 0,
+  event_row: Size = 0,
+  picker: Picker? = none,
+  question: Question? = none,
+  notice: Notice? = none,
+}
+
+table explanation(refusal: Refusal) -> Str {
+  :outside_scene     => "A shared grade can only be on events in its scene."
+  :on_several_events => "It's on several events. Unpair it from all but one first."
+  :not_shared        => "Only a shared grade can fill a scene. Press s to share it."
+}
 
 pub fn App.new(take board: Board) -> App { App { history: History.new(board) } }
 
@@ -39,3 +62,75 @@ fn next_row<T>(rows: [T], current: Size, is_wanted: fn(T) -> Bool) -> Size {
 
   current
 }
+
+pub fn App.open_picker(edit self, grade: Id<Grade>) {
+  @picker = Picker { grade, matches: ranking.rank(@board(), grade, "") }
+}
+
+pub fn App.search(edit self, typed: Str) {
+  edit picker = @picker else return
+  if typed == picker.typed { return }
+  picker.matches = ranking.rank(@history.board, picker.grade, typed)
+  (picker.typed, picker.row) = (typed, 0)
+}
+
+// Acts on the picker's selected event. It asks before it takes an event from another grade.
+pub fn App.choose(edit self) {
+  picker = @picker else return
+  event = picker.matches.get(picker.row) else return
+  change = Change.pair(picker.grade, event)
+  if @board().grade_of(event) is some(current) and current != picker.grade {
+    text =
+      "Replace {@grade_name(current)} with {@grade_name(picker.grade)} on {@event_name(event)}?"
+    @question = Question { text, change }
+  } else {
+    @make(change)
+  }
+}
+
+pub fn App.answer(edit self, is_yes: Bool) {
+  question = @question.take() else return
+  if is_yes { @make(question.change) }
+}
+
+pub fn App.make(edit self, change: Change) {
+  // This comes first, since a removal takes its name with it.
+  description = @describe(change)
+  @history.apply(change) catch refusal {
+    @notice = :refused(explanation(refusal))
+    return
+  }
+
+  @notice = :done("{description}.")
+  @picker = none
+
+  // A shared grade stays selected, since it may have more events to go on.
+  if change is :pair(grade, _) and @board().grades.at(grade).shared_scene is none {
+    @select_next_unmatched()
+  }
+}
+
+pub fn App.undo(edit self) {
+  @notice = if @history.undo() is some(change) {
+    :done("Undone: {@describe(change)}.")
+  } else {
+    :refused("There's nothing to undo.")
+  }
+}
+
+// The board has to be as it was before the change.
+fn App.describe(self, change: Change) -> Text {
+  match change {
+    :pair(grade, event) => "Paired {@grade_name(grade)} with {@event_name(event)}"
+    :unpair_grade(grade) => "Unpaired {@grade_name(grade)}"
+    :unpair_event(event) => "Unpaired {@event_name(event)}"
+    :share(grade, scene) => "Shared {@grade_name(grade)} across scene {scene}"
+    :unshare(grade) => "Stopped sharing {@grade_name(grade)}"
+    :fill_scene(grade) => "Attached {@grade_name(grade)} to the ungraded events in its scene"
+    :remove_grade(grade) => "Removed {@grade_name(grade)}"
+    :remove_event(event) => "Removed {@event_name(event)}"
+  }
+}
+
+fn App.grade_name(self, grade: Id<Grade>) -> Str { @board().grades.at(grade).correction.identifier }
+fn App.event_name(self, event: Id<Event>) -> Text { "event {@board().events.at(event).number}" }

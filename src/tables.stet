@@ -2,10 +2,13 @@
 import idmap { Id }
 import extra/term_ui as ui
 import extra/tui { Style }
+import ./app { Picker }
 import ./board { Board, Grade }
 import ./edl { Event }
+import ./ranking
 
 const unmatched_style = Style { color: :yellow }
+const match_style = Style { color: :green, bold: true, underline: true }
 const muted = Style { dim: true }
 
 const grade_columns = [
@@ -43,6 +46,28 @@ pub fn event_table(board: Board, selected: Size) -> Size {
   ui.table_list("events", event_columns, board.event_order.size, selected, (row, column) => {
     event_cell(board, board.event_order[row], column)
   })
+}
+
+// The focus stays on the picker's input, and the table takes the keys that it leaves.
+pub fn match_table(board: Board, picker: Picker) -> Size {
+  count = picker.matches.size
+  ui.table_list("matches", event_columns, count, picker.row, takes_focus: false, (row, column) => {
+    id = picker.matches[row]
+    if column is not (1 | 2) { return event_cell(board, id, column) }
+
+    event = board.events.at(id)
+    found = ranking.highlights(board.grades.at(picker.grade), picker.typed, event)
+    if column == 1 {
+      highlighted(event.reel, found.reel)
+    } else {
+      highlighted(event.clip, found.clip)
+    }
+  })
+}
+
+fn highlighted(text: Str, offsets: [Size]) {
+  ranges = offsets.map(start => tui.StyledRange { start, end: start + 1, style: match_style })
+  ui.styled_text(tui.styled_runs(text, ranges), wraps: false)
 }
 
 fn event_cell(board: Board, id: Id<Event>, column: Size) {

@@ -1,22 +1,35 @@
 // What the screen shows, and what each key does.
 import extra/term_ui as ui
 import extra/tui { Style }
-import ./app { App }
+import ./app { App, Notice }
 import ./tables
 
 // This runs again after every key or timer, so change the state only inside a handler, such as
 // `if ui.is_pressed(…)` or `if ui.every(…)`.
 pub fn show(edit app: App) {
+  // A notice stays until the next key.
+  ui.intercept_keys(_ => {
+    app.notice = none
+    false
+  })
+
   tab_bar(app)
+  if app.picker is none { lists(edit app) } else { picker_panel(edit app) }
+  notice_line(app.notice)
+  ui.key_help()
+  if app.question is some(question) { question_dialog(edit app, question.text) }
+}
+
+fn lists(edit app: App) {
   match app.tab {
     :grades => grades_tab(edit app)
     :events => events_tab(edit app)
   }
 
-  if ui.is_pressed(:char('n'), help: "next unmatched") { app.select_next_unmatched() }
-  if ui.is_pressed(:tab) or ui.is_pressed(:left) or ui.is_pressed(:right) { app.switch_tab() }
+  if ui.is_pressed(:char('n'), help: "next") { app.select_next_unmatched() }
+  if ui.is_pressed(:char('u'), help: "undo") { app.undo() }
   if ui.is_pressed(:char('q'), help: "quit") { ui.quit() }
-  ui.key_help()
+  if ui.is_pressed(:tab) or ui.is_pressed(:left) or ui.is_pressed(:right) { app.switch_tab() }
 }
 
 fn tab_bar(app: App) {
@@ -25,7 +38,7 @@ fn tab_bar(app: App) {
     tab_title("Grades", board.unmatched_grades().size, board.grades.size(), app.tab is :grades)
     tab_title("Events", board.unmatched_events().size, board.events.size(), app.tab is :events)
     ui.spacer()
-    ui.label("Tab switches", style: Style { dim: true })
+    if app.picker is none { ui.label("Tab switches", style: Style { dim: true }) }
   })
 }
 
@@ -40,6 +53,8 @@ fn grades_tab(edit app: App) {
     grade = app.selected_grade() else return
     ui.separator()
     tables.grade_details(app.board().grades.at(grade))
+
+    if ui.is_pressed(:enter, help: "pair") { app.open_picker(grade) }
   })
 }
 
@@ -49,5 +64,48 @@ fn events_tab(edit app: App) {
     event = app.selected_event() else return
     ui.separator()
     tables.event_details(app.board().events.at(event))
+  })
+}
+
+fn picker_panel(edit app: App) {
+  picker = app.picker else return
+  board = app.history.board
+  grade = board.grades.at(picker.grade)
+  ui.panel("Pair {grade.correction.identifier} with", () => {
+    var typed = copy picker.typed
+    is_chosen = ui.text_input("search", edit typed, placeholder: "Type part of a clip or reel name")
+    ui.separator()
+    row = tables.match_table(board, picker)
+    if edit app.picker is some(open) { open.row = row }
+
+    ui.separator()
+    if picker.matches.get(row) is some(event) {
+      tables.event_details(board.events.at(event))
+    } else {
+      ui.label("No event matches.")
+    }
+
+    app.search(typed)
+
+    // The input takes Enter itself, so `is_pressed` only lists the key in the help.
+    if ui.is_pressed(:enter, help: "choose") or is_chosen { app.choose() }
+    if ui.is_pressed(:escape, help: "cancel") { app.picker = none }
+  })
+}
+
+fn notice_line(notice: Notice?) {
+  match notice {
+    some(:done(text)) => ui.label(text, style: Style { color: :green })
+    some(:refused(text)) => ui.label(text, style: Style { color: :red, bold: true })
+    none => ui.label("")
+  }
+}
+
+fn question_dialog(edit app: App, text: Str) {
+  ui.dialog("question", "Are you sure?", gap: 1, () => {
+    ui.text(text)
+    if ui.is_pressed(:char('y'), help: "yes") { app.answer(true) }
+    if ui.is_pressed(:char('n'), help: "no") or ui.is_pressed(:escape) { app.answer(false) }
+    ui.key_help()
   })
 }

@@ -1,6 +1,7 @@
 // A Session runs the view with no terminal.
-import ./samples { sample_board }
+import ./samples { pairings, sample_board }
 
+const escape = "\x1b"
 const down = "\x1b[B"
 
 type Screen { app: App, session: ui.Session }
@@ -20,6 +21,12 @@ fn Screen.press(edit self, keys: Str) -> Text {
 }
 
 fn Screen.selection(edit self) -> Text { ui.highlighted_text(@frame()).words().list().join(" ") }
+
+fn pairings_after(keys: Str) -> Text {
+  var screen = Screen.new()
+  _ = screen.press(keys)
+  pairings(screen.app.board())
+}
 
 test "the grades are listed, with the values of the selected one" {
   var screen = Screen.new()
@@ -45,4 +52,48 @@ test "n goes round the unmatched rows" {
   expect (screen.app.grade_row, screen.app.event_row) == (2, 2)
   _ = screen.press("nn\tn")
   expect (screen.app.grade_row, screen.app.event_row) == (0, 0)
+}
+
+test "typing narrows the events, and Enter pairs the best and moves on" {
+  var screen = Screen.new()
+  text = screen.press("\rCLOSE")
+  expect text.contains("Kitchen_close") and not text.contains("Kitchen_wide")
+  expect screen.press("\r").contains("Paired a001c0 with event 002.")
+  expect pairings(screen.app.board()) == "-0--" and screen.selection() == "STREET unmatched"
+}
+
+test "the matched characters are highlighted" {
+  var screen = Screen.new()
+  _ = screen.press("\rb002 night")
+  runs = screen.frame().runs().flat_map(row => row)
+  expect runs.filter(run => run.style.underline and run.style.color is :green).map(run => run.text)
+    == ["B002", "night"]
+}
+
+test "the arrows choose another match, until more is typed" {
+  expect pairings_after("\rkit{down}\r") == "-0--"
+  expect pairings_after("\rkit{down}c\r") == "0---"
+}
+
+test "letters that are commands elsewhere are only text in the picker" {
+  var screen = Screen.new()
+  expect screen.press("\rqudsxan\r").contains("No event matches.")
+  expect not screen.session.has_quit() and screen.app.history.revision == 0
+}
+
+expect pairings_after("\rkit{escape}{down}\r\r") == "--1-"
+
+test "it asks before replacing another grade" {
+  var screen = Screen.new()
+  expect screen.press("\rwide\r\rwide\r").contains("Replace a001c0 with STREET on event 001?")
+  expect pairings_after("\rwide\r\rwide\r{each("n", escape, "\r")}") == "0---"
+  expect pairings_after("\rwide\r\rwide\ry") == "1---"
+}
+
+test "u undoes a change, and says which" {
+  var screen = Screen.new()
+  expect screen.press("\rwide\r\rwide\ryu").contains("Undone: Paired STREET with event 001.")
+  expect pairings(screen.app.board()) == "0---"
+  expect screen.press("uu").contains("nothing to undo")
+  expect not screen.press(down).contains("nothing to undo")
 }
