@@ -7,8 +7,17 @@ import ./ranking
 
 pub type Tab = grades | events
 
+// Whether the chosen event gets the grade, or names the scene to share it across.
+pub type Purpose = pair | share
+
 // A search for one grade's event. The board doesn't change while it's open.
-pub data Picker { grade: Id<Grade>, typed: Text = "", matches: List<Id<Event>>, row: Size = 0 }
+pub data Picker {
+  purpose: Purpose,
+  grade: Id<Grade>,
+  typed: Text = "",
+  matches: List<Id<Event>>,
+  row: Size = 0,
+}
 
 // A change that waits for a yes or a no.
 pub data Question { text: Text, change: Change }
@@ -63,8 +72,8 @@ fn next_row<T>(rows: [T], current: Size, is_wanted: fn(T) -> Bool) -> Size {
   current
 }
 
-pub fn App.open_picker(edit self, grade: Id<Grade>) {
-  @picker = Picker { grade, matches: ranking.rank(@board(), grade, "") }
+pub fn App.open_picker(edit self, purpose: Purpose, grade: Id<Grade>) {
+  @picker = Picker { purpose, grade, matches: ranking.rank(@board(), grade, "") }
 }
 
 pub fn App.search(edit self, typed: Str) {
@@ -78,6 +87,8 @@ pub fn App.search(edit self, typed: Str) {
 pub fn App.choose(edit self) {
   picker = @picker else return
   event = picker.matches.get(picker.row) else return
+  if picker.purpose is :share { return @share_across_scene_of(picker.grade, event) }
+
   change = Change.pair(picker.grade, event)
   if @board().grade_of(event) is some(current) and current != picker.grade {
     text =
@@ -86,6 +97,45 @@ pub fn App.choose(edit self) {
   } else {
     @make(change)
   }
+}
+
+// A grade that's paired can only be shared across that event's scene, so there's nothing to pick.
+pub fn App.toggle_sharing(edit self, grade: Id<Grade>) {
+  if @board().grades.at(grade).shared_scene is not none {
+    @make(:unshare(grade))
+  } else if @board().events_of(grade).first() is some(event) {
+    @share_across_scene_of(grade, event)
+  } else {
+    @open_picker(:share, grade)
+  }
+}
+
+fn App.share_across_scene_of(edit self, grade: Id<Grade>, event: Id<Event>) {
+  if @board().events.at(event).scene is some(scene) {
+    @make(:share(grade, scene))
+  } else {
+    @notice = :refused("The edit list gives no scene for {@event_name(event)}.")
+  }
+}
+
+pub fn App.fill_scene(edit self, grade: Id<Grade>) {
+  board = @history.board
+  is_full = not board.unmatched_events().any(event => board.can_pair(grade, event))
+  if is_full and board.grades.at(grade).shared_scene is some(scene) {
+    @notice = :refused("Every event in scene {scene} has a grade already.")
+  } else {
+    @make(:fill_scene(grade))
+  }
+}
+
+pub fn App.ask_to_remove_grade(edit self, grade: Id<Grade>) {
+  text = "Remove {@grade_name(grade)}, and any pairings that it has?"
+  @question = Question { text, change: :remove_grade(grade) }
+}
+
+pub fn App.ask_to_remove_event(edit self, event: Id<Event>) {
+  text = "Remove {@event_name(event)}, and any pairing that it has?"
+  @question = Question { text, change: :remove_event(event) }
 }
 
 pub fn App.answer(edit self, is_yes: Bool) {

@@ -1,7 +1,9 @@
 // What the screen shows, and what each key does.
+import idmap { Id }
 import extra/term_ui as ui
 import extra/tui { Style }
 import ./app { App, Notice }
+import ./board { Grade }
 import ./tables
 
 // This runs again after every key or timer, so change the state only inside a handler, such as
@@ -16,8 +18,15 @@ pub fn show(edit app: App) {
   tab_bar(app)
   if app.picker is none { lists(edit app) } else { picker_panel(edit app) }
   notice_line(app.notice)
-  ui.key_help()
-  if app.question is some(question) { question_dialog(edit app, question.text) }
+  if app.question is some(question) {
+    ui.label("")
+    question_dialog(edit app, question.text)
+  } else if app.picker is none {
+    ui.key_help()
+  } else {
+    // `key_help` leaves out the keys that the input and the table handle themselves.
+    ui.label("up/down move  enter choose  escape cancel", style: Style { dim: true })
+  }
 }
 
 fn lists(edit app: App) {
@@ -53,9 +62,21 @@ fn grades_tab(edit app: App) {
     grade = app.selected_grade() else return
     ui.separator()
     tables.grade_details(app.board().grades.at(grade))
-
-    if ui.is_pressed(:enter, help: "pair") { app.open_picker(grade) }
+    grade_keys(edit app, grade)
   })
+}
+
+fn grade_keys(edit app: App, grade: Id<Grade>) {
+  is_shared = app.board().grades.at(grade).shared_scene is not none
+  is_paired = not app.board().events_of(grade).is_empty()
+  if ui.is_pressed(:enter, help: "pair") { app.open_picker(:pair, grade) }
+  if ui.is_pressed(:char('s'), help: if is_shared { "unshare" } else { "share" }) {
+    app.toggle_sharing(grade)
+  }
+
+  if ui.is_pressed(:char('f'), help: if is_shared { "fill" } else { "" }) { app.fill_scene(grade) }
+  if is_paired and ui.is_pressed(:char('x'), help: "unpair") { app.make(:unpair_grade(grade)) }
+  if ui.is_pressed(:char('d'), help: "remove") { app.ask_to_remove_grade(grade) }
 }
 
 fn events_tab(edit app: App) {
@@ -64,6 +85,10 @@ fn events_tab(edit app: App) {
     event = app.selected_event() else return
     ui.separator()
     tables.event_details(app.board().events.at(event))
+
+    is_paired = app.board().grade_of(event) is not none
+    if is_paired and ui.is_pressed(:char('x'), help: "unpair") { app.make(:unpair_event(event)) }
+    if ui.is_pressed(:char('d'), help: "remove") { app.ask_to_remove_event(event) }
   })
 }
 
@@ -71,7 +96,12 @@ fn picker_panel(edit app: App) {
   picker = app.picker else return
   board = app.history.board
   grade = board.grades.at(picker.grade)
-  ui.panel("Pair {grade.correction.identifier} with", () => {
+  title = match picker.purpose {
+    :pair => "Pair {grade.correction.identifier} with"
+    :share => "Share {grade.correction.identifier} across the scene of"
+  }
+
+  ui.panel(title, () => {
     var typed = copy picker.typed
     is_chosen = ui.text_input("search", edit typed, placeholder: "Type part of a clip or reel name")
     ui.separator()
@@ -86,10 +116,8 @@ fn picker_panel(edit app: App) {
     }
 
     app.search(typed)
-
-    // The input takes Enter itself, so `is_pressed` only lists the key in the help.
-    if ui.is_pressed(:enter, help: "choose") or is_chosen { app.choose() }
-    if ui.is_pressed(:escape, help: "cancel") { app.picker = none }
+    if is_chosen { app.choose() }
+    if ui.is_pressed(:escape) { app.picker = none }
   })
 }
 

@@ -2,8 +2,10 @@
 import ./samples { pairings, sample_board }
 
 const escape = "\x1b"
+const up = "\x1b[A"
 const down = "\x1b[B"
 
+type Rows = Int where 0 <= it <= 40
 type Screen { app: App, session: ui.Session }
 
 fn Screen.new() -> Screen {
@@ -77,7 +79,7 @@ test "the arrows choose another match, until more is typed" {
 
 test "letters that are commands elsewhere are only text in the picker" {
   var screen = Screen.new()
-  expect screen.press("\rqudsxan\r").contains("No event matches.")
+  expect screen.press("\rqudsxfn\r").contains("No event matches.")
   expect not screen.session.has_quit() and screen.app.history.revision == 0
 }
 
@@ -96,4 +98,63 @@ test "u undoes a change, and says which" {
   expect pairings(screen.app.board()) == "0---"
   expect screen.press("uu").contains("nothing to undo")
   expect not screen.press(down).contains("nothing to undo")
+}
+
+test "a paired grade is shared across its event's scene, and f fills that" {
+  var screen = Screen.new()
+  expect screen.press("\rwide\r{up}f").contains("Press s to share it.")
+  expect screen.press("s").contains("Shared a001c0 across scene 12.")
+  expect pairings(screen.app.board()) == "0---"
+  _ = screen.press("f")
+  expect pairings(screen.app.board()) == "00--" and screen.selection() == "a001c0 scene 12 2 events"
+  expect screen.press("f").contains("Every event in scene 12 has a grade already.")
+}
+
+test "an unpaired grade's scene is picked, and then only that scene is offered" {
+  var screen = Screen.new()
+  expect screen.press("saerial\r").contains("The edit list gives no scene for event 004.")
+  text = screen.press("{escape}skit\r\r")
+  expect text.contains("Kitchen_close") and not text.contains("Street_night")
+  _ = screen.press("\r\r\r")
+  expect pairings(screen.app.board()) == "00--"
+}
+
+test "a grade stays shared until it's on one event at most" {
+  var screen = Screen.new()
+  expect screen.press("s\rfs").contains("It's on several events.")
+  expect screen.press("\tx\ts").contains("Stopped sharing a001c0.")
+  expect pairings(screen.app.board()) == "-0--"
+}
+
+expect pairings_after("s\rfx") == "----"
+
+test "a removal asks first, takes its pairings with it and can be undone" {
+  expect pairings_after("s\rfdn") == "00--"
+  expect pairings_after("s\rfdy") == "----"
+  expect pairings_after("s\rf\tdy") == "0--"
+  expect pairings_after("s\rfdy\tdyuu") == "00--"
+}
+
+test "the screen still works with everything removed" {
+  var screen = Screen.new()
+  expect screen.press("\tdydydydy\t\r\r").contains("No event matches.")
+  expect screen.press("{escape}dydydy\rsfxdn").contains("Grades: 0 of 0 unmatched")
+}
+
+test "no run of keys or clicks breaks the screen, and undo takes it all back" (
+  choices: List<u8>,
+  columns: u8,
+  rows: Rows,
+) {
+  var screen = Screen.new()
+  screen.session.resize((columns, rows))
+  _ = screen.frame()
+  for choice in choices.first_items(60) {
+    events = screen.session.active_events()
+    screen.session.send_event(events[choice % events.size])
+    _ = screen.frame()
+  }
+
+  while screen.app.history.undo() is not none {}
+  expect pairings(screen.app.board()) == "----" and screen.app.board().grades.size() == 3
 }
