@@ -3,7 +3,7 @@ import csv
 import ./board { Board, Grade }
 import ./edl { Event }
 
-table Status      | label: Str {
+pub table Status  | label: Str {
   paired          | "paired"
   unmatched_grade | "unmatched grade"
   unmatched_event | "unmatched event"
@@ -11,16 +11,31 @@ table Status      | label: Str {
   removed_event   | "removed event"
 }
 
-// Each side starts with the columns of its `key`.
-const event_columns: List<Text> = [
-  "event", "reel", "clip", "source_in", "source_out", "record_in", "record_out", "scene",
+// These are in the order of `Event.key` and `Grade.key`.
+const event_key_columns: List<Text> = [
+  "event", "reel", "clip", "source_in", "source_out", "record_in", "record_out",
 ]
 
-const grade_columns: List<Text> = [
-  "grade", "asc_sop", "asc_sat", "occurrence", "grade_file", "shared_scene",
-]
+const grade_key_columns: List<Text> = ["grade", "asc_sop", "asc_sat", "occurrence"]
 
+const event_columns: List<Text> = event_key_columns + ["scene"]
+const grade_columns: List<Text> = grade_key_columns + ["grade_file", "shared_scene"]
 const header: List<Text> = ["status"] + event_columns + grade_columns
+
+// A row that has been read back. A side that the row doesn't have is a key of empty cells.
+pub data Row {
+  line: Int,
+  status: Status,
+  event_key: List<Text>,
+  grade_key: List<Text>,
+  shared_scene: Text?,
+}
+
+pub data NotAReport { line: Int }
+
+pub NotAReport is Shown {
+  fn text(self) -> LogLine { "line {@line} isn't one that gradematch writes" }
+}
 
 pub fn write_report(board: Board) -> Text {
   // The names come from other people's files, so a spreadsheet mustn't run one as a formula.
@@ -43,6 +58,33 @@ pub fn write_report(board: Board) -> Text {
   for grade in board.removed_grades { writer.write_row(grade_row(:removed_grade, grade)) }
   for event in board.removed_events { writer.write_row(event_row(:removed_event, event)) }
   writer.take_text()
+}
+
+// This insists on the exact columns, because the next save would erase any that were added.
+pub fn read_report(text: Str) -> List<Row> {
+  var reader = csv.reader(text, ','), rows = List<Row>()
+  if reader.next() and reader.row != header { fail NotAReport { line: reader.line } }
+  while reader.next() {
+    cells = reader.row.map(cell => csv.unescape_formula(cell))
+    rows.push(parse_row(cells, reader.line) else fail NotAReport { line: reader.line })
+  }
+
+  rows
+}
+
+fn parse_row(cells: [Text], line: Int) -> Row? {
+  if cells.size != header.size { return none }
+  status = try Status.all.first_where(status => status.label == cells[0])
+  event = cells[1..1 + event_columns.size]
+  grade = cells[1 + event_columns.size..]
+  shared_scene = grade[grade.size - 1]
+  Row {
+    line,
+    status,
+    event_key: copy event[..event_key_columns.size],
+    grade_key: copy grade[..grade_key_columns.size],
+    shared_scene: if shared_scene.is_empty() { none } else { shared_scene },
+  }
 }
 
 fn row(status: Status, event: [Text], grade: [Text]) -> List<Text> {

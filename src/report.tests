@@ -1,13 +1,5 @@
 import ./cdl { Correction }
-import ./history { History }
-import ./samples { Step, sample_board, take_step }
-
-fn board_after(steps: [Step]) -> Board {
-  start = sample_board()
-  var history = History.new(start)
-  for step in steps { _ = take_step(edit history, start, step) }
-  history.board
-}
+import ./samples { Step, board_after }
 
 test "the report has the pairs, then the unmatched, then the removed" {
   board =
@@ -40,4 +32,16 @@ test "the file accounts for every grade and event, and obeys the rules" (steps: 
 test "a name can't run as a formula" {
   board = Board.new([Correction { identifier: "=1+1", file: "a.cc" }], [])
   expect write_report(board).contains("'=1+1")
+}
+
+test "another file, or a report with other columns or statuses, isn't read" {
+  written = write_report(board_after([]))
+  expect read_report("TITLE: REEL 1") fails NotAReport { line: 1 }
+  expect read_report(written.replace("shared_scene", "shared_scene,notes")) fails NotAReport {
+    line: 1,
+  }
+
+  expect read_report(written.replace("unmatched event", "done")) fails NotAReport { line: 5 }
+  expect read_report(written + "paired,001\n") fails NotAReport { line: 9 }
+  expect read_report("") == []
 }

@@ -84,3 +84,10 @@ pub fn take_step(edit history: History, start: Board, step: Step) -> Bool {
   history.apply(change) catch _ { return false }
   true
 }
+
+pub fn board_after(steps: [Step]) -> Board {
+  start = sample_board()
+  var history = History.new(start)
+  for step in steps { _ = take_step(edit history, start, step) }
+  history.board
+}
