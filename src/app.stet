@@ -32,6 +32,8 @@ pub data App {
   picker: Picker? = none,
   question: Question? = none,
   notice: Notice? = none,
+  // Unlike a notice, this stays until a save works.
+  save_error: Text? = none,
 }
 
 table explanation(refusal: Refusal) -> Str {

@@ -1,52 +1,88 @@
-// gradematch EDL GRADES...
+// gradematch EDL GRADES... --out FILE
 //
-// Pairs a colorist's grades with the events of an edit list.
+// Pairs a colorist's grades with the events of an edit list. The results are saved in FILE as they
+// change, and if FILE is already there, the work carries on from it.
 import cli
 import io
+import printf
 import screen_io { ScreenIo }
 import terminal
 import extra/term_ui as ui
 import ./app { App }
-import ./inputs
+import ./inputs { Failure }
+import ./report
+import ./results { Results }
 import ./view
 
 // Pairs the grades in .cdl, .ccc or .cc files with the events of a CMX 3600 edit list.
-data Options { edit_list: cli.File, grades: GradeFiles }
+data Options {
+  edit_list: cli.File,
+  grades: GradeFiles,
+  out: cli.File,      // save the results in this CSV file, and resume from it
+  drops_stale: Bool,  // drop saved pairings that no longer fit the inputs
+}
 
 type GradeFiles = List<cli.File> where it.size > 0
 
-Options is cli.Cli { edit_list as "EDL", grades as "GRADES" }
+Options is cli.Cli {
+  edit_list as "EDL", grades as "GRADES", out as "-o --out FILE", drops_stale as "--drop-stale"
+}
 
 // How long the program has to finish after a signal such as SIGTERM.
 const time_to_stop = 5s
+const save_interval = 250ms
 
 // No key uses Alt, so a key that closely follows Esc is a key of its own.
 const screen_options = ui.Options { uses_alt: false }
 
-// Takes over the terminal, runs the view until it ends, and then puts the terminal back.
-fn run_on_screen(edit app: App) -> ui.Ending {
+type State { app: App, results: Results, saved_revision: Int = 0 }
+
+// Work goes on after a failure, and the save is tried again.
+fn autosave(path: Path, edit state: State) {
+  if state.saved_revision != state.app.history.revision and ui.every("save", save_interval) {
+    state.results.save(path, state.app.board()) catch e {
+      state.app.save_error = if e.reason is :changed {
+        "something else has written the file. Rename it to let this run save."
+      } else {
+        "{e}"
+      }
+
+      return
+    }
+
+    (state.saved_revision, state.app.save_error) = (state.app.history.revision, none)
+  }
+}
+
+fn run(options: Options) -> ui.Ending {
+  var board = inputs.load_board(options.edit_list, options.grades)
+  results = Results.open(options.out, edit board, options.drops_stale)
+  var state = State { app: App.new(board), results }
+  path = options.out.path()
   (ending, received) = terminal.full_screen(time_to_stop, screen => with ScreenIo = screen.io() {
-    ui.run(edit app, screen_options, (edit draft, edit provider) => with ui.View = edit provider {
-      view.show(edit draft)
+    ui.run(edit state, screen_options, (edit draft, edit provider) => with ui.View = edit provider {
+      view.show(edit draft.app)
+      autosave(path, edit draft)
     })
-  })
+  }) catch e {
+    fail Failure { message: "can't use the terminal: {e}" }
+  }
 
   // If a signal stopped the program, it exits by that signal once main has returned.
   if received is some(signal) { Signals.exit_with_signal(signal) }
+
+  state.results.save(path, state.app.board()) catch e {
+    unsaved = report.write_report(state.app.board())
+    for line in unsaved.lines() { Console.print(printf.replace_control_chars(line)) }
+    fail Failure { message: "can't save the results, so they're printed above: {e}" }
+  }
+
   ending
 }
 
 fn main() -> u8 {
   options = cli.read<Options>("gradematch") catch e { return cli.report(e) }
-  board = inputs.load_board(options.edit_list, options.grades) catch failure {
-    return io.report(1, "gradematch: {failure.message}")
-  }
-
-  var app = App.new(board)
-  ending = run_on_screen(edit app) catch e {
-    return io.report(1, "gradematch: can't use the terminal: {e}")
-  }
-
+  ending = run(options) catch failure { return io.report(1, "gradematch: {failure.message}") }
   match ending {
     :quit => 0
     :interrupted => 130  // as a shell reports Ctrl-C

@@ -1,10 +1,13 @@
 // These tests run the real main on a simulated machine, so waiting takes no time.
+import csv
 import extra/tui
-import server/scenarios { HostProcess, becomes_true, run_command, start_command, write_file }
+import server/scenarios {
+  HostProcess, becomes_true, read_file, run_command, set_disk_fault, start_command, write_file,
+}
 
 const edit_list: [u8] = embed "../example/reel1.edl"
 const grades: [u8] = embed "../example/grades.ccc"
-const arguments = "reel1.edl grades.ccc"
+const arguments = "-o out.csv reel1.edl grades.ccc"
 
 fn with_example(scene: fn()) {
   files = [("reel1.edl", edit_list), ("grades.ccc", grades)]
@@ -34,6 +37,12 @@ fn quit(process: HostProcess) -> Int? {
   process.wait_for_exit(1m)
 }
 
+// Returns the event and the grade of each pair in the saved file.
+fn saved_pairs() -> List<Text> {
+  rows = csv.rows(read_file("out.csv") else "", ',') catch e { panic("the file is damaged: {e}") }
+  rows.filter(cells => cells[0] == "paired").map(cells => "{cells[1]} {cells[9]}")
+}
+
 // Returns what the program says as it refuses to start.
 fn refusal(command: Str) -> Text {
   result = run_command(command)
@@ -47,14 +56,15 @@ test "the files are shown, and q quits" with scenarios {
     press(process, "", "Grades: 6 of 6 unmatched")
     press(process, "\t", "14-4 Street night")
     expect quit(process) == 0
+    expect read_file("out.csv")?.count("unmatched ") == 6 + 8
   })
 }
 
-test "Ctrl-C isn't a success" with scenarios {
+test "Ctrl-C saves, but isn't a success" with scenarios {
   with_example(() => {
     process = start()
-    process.type_text("\x03")
-    expect process.wait_for_exit(1m) == 130
+    process.type_text("\r\r\x03")
+    expect process.wait_for_exit(1m) == 130 and saved_pairs() == ["001 a001c0"]
   })
 }
 
@@ -71,8 +81,108 @@ test "it says why it can't start" with scenarios {
   with_example(() => {
     expect refusal(arguments).contains("can't use the terminal")
     expect refusal("{arguments} lost.cc").contains("lost.cc")
-    expect refusal("grades.ccc reel1.edl").contains("no picture events")
+    expect refusal("-o out.csv grades.ccc reel1.edl").contains("no picture events")
     expect refusal("{arguments} reel1.edl").contains("can't read the grades in")
-    expect run_command("reel1.edl").exit_code == 2
+    expect run_command("-o out.csv reel1.edl").exit_code == 2
+    expect read_file("out.csv") is none
+  })
+}
+
+test "work is saved at a signal, and the next run carries on from it" with scenarios {
+  with_example(() => {
+    first = start()
+    press(first, "\r\r", "Paired a001c0")
+    first.signal(each(:term, :hup))
+    expect first.wait_for_exit(1m) is not none and saved_pairs() == ["001 a001c0"]
+
+    second = start()
+    press(second, "n\r\r", "Grades: 4 of 6 unmatched")
+    expect quit(second) == 0 and saved_pairs() == ["001 a001c0", "003 b001_TOM"]
+  })
+}
+
+test "changes and undos are saved without quitting" with scenarios {
+  with_example(() => {
+    process = start()
+    process.type_text("\r\r\r\r")
+    expect becomes_true(5s, () => saved_pairs().size == 2)
+    process.type_text("u")
+    expect becomes_true(5s, () => saved_pairs() == ["001 a001c0"])
+    expect quit(process) == 0
+  })
+}
+
+test "a pairing that no longer fits is dropped only on request" with scenarios {
+  with_example(() => {
+    first = start()
+    first.type_text("\r\r\r\r")
+    expect quit(first) == 0
+
+    write_file("grades.ccc", grades.replace("b001_TOM", "b001_ANN"))
+    expect refusal(arguments).contains("line 3: its grade isn't in the grade files")
+    expect saved_pairs().size == 2
+    expect quit(start("--drop-stale {arguments}")) == 0 and saved_pairs() == ["001 a001c0"]
+  })
+}
+
+test "a file that isn't a report is left alone" with scenarios {
+  with_example(() => {
+    expect refusal("--drop-stale -o reel1.edl reel1.edl grades.ccc").contains("can't resume")
+    expect read_file("reel1.edl") == edit_list.utf8()
+  })
+}
+
+test "of two runs at once, one saves and the other prints its work" with scenarios {
+  with_example(() => {
+    (first, second) = (start(), start())
+    first.type_text("\rwide\rq")
+    second.type_text("\rgulls\rq")
+    codes = (first.wait_for_exit(1m), second.wait_for_exit(1m))
+    expect (codes, saved_pairs()) == ((0, 1), ["001 a001c0"])
+      or (codes, saved_pairs()) == ((1, 0), ["008 a001c0"])
+
+    loser = if codes.0 == 1 { first } else { second }
+    expect loser.terminal_output().contains("status,event,reel")
+  })
+}
+
+test "someone else's edit is kept, and saving goes on once it's moved away" with scenarios {
+  with_example(() => {
+    process = start()
+    write_file("out.csv", "my notes")
+    press(process, "\r\r", "Rename it")
+    expect read_file("out.csv") == "my notes"
+    scenarios.remove_file("out.csv")
+    expect quit(process) == 0 and saved_pairs() == ["001 a001c0"]
+  })
+}
+
+test "a failed save is shown, and tried again until it works" with scenarios {
+  with_example(() => {
+    process = start()
+    set_disk_fault(each(:full, :error))
+    press(process, "\r\r", "Not saved")
+    set_disk_fault(:ok)
+    expect becomes_true(5s, () => not screen(process).contains("Not saved"))
+    expect saved_pairs() == ["001 a001c0"] and quit(process) == 0
+  })
+}
+
+test "whatever fails during a save, the file has the old work or the new" with scenarios {
+  with_example(() => {
+    first = start()
+    first.type_text("\r\r")
+    expect quit(first) == 0
+
+    second = start()
+    var exit_code: Int? = none
+    simulate(() => {
+      second.type_text("n\r\rq")
+      exit_code = second.wait_for_exit(1m)
+    })
+
+    second.signal(:kill)
+    expect saved_pairs() == ["001 a001c0", "003 b001_TOM"]
+      or (exit_code != 0 and saved_pairs() == ["001 a001c0"])
   })
 }

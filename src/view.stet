@@ -6,6 +6,8 @@ import ./app { App, Notice }
 import ./board { Grade }
 import ./tables
 
+const error_style = Style { color: :red, bold: true }
+
 // This runs again after every key or timer, so change the state only inside a handler, such as
 // `if ui.is_pressed(…)` or `if ui.every(…)`.
 pub fn show(edit app: App) {
@@ -17,6 +19,7 @@ pub fn show(edit app: App) {
 
   tab_bar(app)
   if app.picker is none { lists(edit app) } else { picker_panel(edit app) }
+  if app.save_error is some(reason) { ui.text("Not saved: {reason}", style: error_style) }
   notice_line(app.notice)
   if app.question is some(question) {
     ui.label("")
@@ -124,7 +127,7 @@ fn picker_panel(edit app: App) {
 fn notice_line(notice: Notice?) {
   match notice {
     some(:done(text)) => ui.label(text, style: Style { color: :green })
-    some(:refused(text)) => ui.label(text, style: Style { color: :red, bold: true })
+    some(:refused(text)) => ui.label(text, style: error_style)
     none => ui.label("")
   }
 }

@@ -1,0 +1,77 @@
+#!/usr/bin/env python3
+"""Types into the built program, $PROGRAM, on a pseudo-terminal, and checks what it saves.
+
+The cut has 20,000 events, which is about ten features' worth, and each has a grade."""
+import collections
+import csv
+import fcntl
+import os
+import pty
+import struct
+import subprocess
+import termios
+import time
+
+COUNT = 20_000
+
+
+def timecode(seconds):
+    return f"{seconds // 3600:02}:{seconds // 60 % 60:02}:{seconds % 60:02}:00"
+
+
+def run(keys):
+    """Types the keys, which have to end with q, and returns the saved rows."""
+    keyboard, terminal = pty.openpty()
+    fcntl.ioctl(terminal, termios.TIOCSWINSZ, struct.pack("4H", 24, 80, 0, 0))
+    command = [os.environ["PROGRAM"], "cut.edl", "grades.ccc", "--out", "out.csv"]
+    started = time.monotonic()
+    program = subprocess.Popen(command, stdin=terminal, stdout=terminal)
+    os.close(terminal)
+
+    screen = b""
+    while b"unmatched" not in screen:
+        screen += os.read(keyboard, 4096)
+
+    ready = time.monotonic()
+    os.write(keyboard, keys)
+    try:
+        while os.read(keyboard, 4096):
+            pass
+    except OSError:
+        pass  # On Linux, this is how a read says that the program has closed the terminal.
+
+    assert program.wait() == 0
+    print(f"started in {ready - started:.2f} s, {len(keys)} keys in {time.monotonic() - ready:.2f} s")
+    with open("out.csv", newline="") as file:
+        return list(csv.DictReader(file))
+
+
+def pairs(rows):
+    return {int(row["event"]): row["grade"] for row in rows if row["status"] == "paired"}
+
+
+with open("cut.edl", "w") as edit_list, open("grades.ccc", "w") as grades:
+    grades.write("<ColorCorrectionCollection>\n")
+    for n in range(COUNT):
+        times = f"{timecode(n)} {timecode(n + 1)}"
+        edit_list.write(f"{n + 1:06} A{n // 100:03}C{n % 100:03} V C {times} {times}\n")
+        edit_list.write(f"* FROM CLIP NAME: {n // 50 + 1}A-{n % 50 + 1} shot{n:05}\n")
+        grades.write(f'<ColorCorrection id="a{n // 100:03}_c{n % 100:03}">')
+        grades.write(f"<SatNode><Saturation>0.{n}</Saturation></SatNode></ColorCorrection>\n")
+    grades.write("</ColorCorrectionCollection>\n")
+
+# Pair the first grade by typing, and the second by its identifier. Share the third across scene 1.
+rows = run(b"\rSHOT19999\r" + b"\r\r" + b"s\rf" + b"q")
+expected = {n: "a000_c002" for n in range(1, 51)} | {2: "a000_c001", COUNT: "a000_c000"}
+assert pairs(rows) == expected, pairs(rows)
+assert collections.Counter(row["status"] for row in rows) == {
+    "paired": 51,
+    "unmatched grade": COUNT - 3,
+    "unmatched event": COUNT - 51,
+}
+
+# Resume, remove the first grade, and then remove the first event and undo that.
+rows = run(b"dy" + b"\tdyu" + b"q")
+del expected[COUNT]
+assert pairs(rows) == expected, pairs(rows)
+assert [row["grade"] for row in rows if row["status"].startswith("removed")] == ["a000_c000"]
