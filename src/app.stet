@@ -173,6 +173,8 @@ pub fn App.undo(edit self) {
 // The board has to be as it was before the change.
 fn App.describe(self, change: Change) -> Text {
   match change {
+    :pair(grade, event) if @event_left_by(grade, event) is some(earlier) =>
+      "Moved {@grade_name(grade)} from {@event_name(earlier)} to {@event_name(event)}"
     :pair(grade, event) => "Paired {@grade_name(grade)} with {@event_name(event)}"
     :unpair_grade(grade) => "Unpaired {@grade_name(grade)}"
     :unpair_event(event) => "Unpaired {@event_name(event)}"
@@ -182,6 +184,12 @@ fn App.describe(self, change: Change) -> Text {
     :remove_grade(grade) => "Removed {@grade_name(grade)}"
     :remove_event(event) => "Removed {@event_name(event)}"
   }
+}
+
+// Returns the event that would lose the grade if it were paired with this one.
+fn App.event_left_by(self, grade: Id<Grade>, event: Id<Event>) -> Id<Event>? {
+  if @board().grades.at(grade).shared_scene is not none { return none }
+  @board().events_of(grade).first_where(other => other != event)
 }
 
 fn App.grade_name(self, grade: Id<Grade>) -> Str { @board().grades.at(grade).correction.identifier }

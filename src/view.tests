@@ -85,6 +85,12 @@ test "letters that are commands elsewhere are only text in the picker" {
 
 expect pairings_after("\rkit{escape}{down}\r\r") == "--1-"
 
+test "it says so when a grade leaves its event for another" {
+  var screen = Screen.new()
+  expect screen.press("\rwide\r{up}\rclose\r").contains("Moved a001c0 from event 001 to event 002.")
+  expect pairings(screen.app.board()) == "-0--"
+}
+
 test "it asks before replacing another grade" {
   var screen = Screen.new()
   expect screen.press("\rwide\r\rwide\r").contains("Replace a001c0 with STREET on event 001?")
