@@ -60,12 +60,20 @@ fn run(options: Options) -> ui.Ending {
   var state = State { app: App.new(board), results }
   path = options.out.path()
   (ending, received) = terminal.full_screen(time_to_stop, screen => with ScreenIo = screen.io() {
+    // If the file can't be written, it's best to learn that before doing any work.
+    state.results.save(path, state.app.board()) catch e {
+      fail Failure { message: "can't save the results: {e}" }
+    }
+
     ui.run(edit state, screen_options, (edit draft, edit provider) => with ui.View = edit provider {
       view.show(edit draft.app)
       autosave(path, edit draft)
     })
   }) catch e {
-    fail Failure { message: "can't use the terminal: {e}" }
+    fail match e {
+      Failure(failure) => failure
+      else => Failure { message: "can't use the terminal: {e}" }
+    }
   }
 
   // If a signal stopped the program, it exits by that signal once main has returned.

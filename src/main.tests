@@ -125,6 +125,14 @@ test "a pairing that no longer fits is dropped only on request" with scenarios {
   })
 }
 
+test "it doesn't start if the results can't be written" with scenarios {
+  with_example(() => {
+    process = start_command("-o lost/out.csv reel1.edl grades.ccc", has_terminal: true)
+    expect process.wait_for_exit(1m) == 1
+    expect (process.terminal_output() + process.stderr()).contains("can't save the results")
+  })
+}
+
 test "a file that isn't a report is left alone" with scenarios {
   with_example(() => {
     expect refusal("--drop-stale -o reel1.edl reel1.edl grades.ccc").contains("can't resume")
