@@ -14,3 +14,28 @@
 5. Working on one grade or event never disturbs the other pairings.
 6. Every grade and event that I kept is written out, either as paired or as unmatched, and never as both.
 7. The work that I saved is never overwritten or dropped without my say.
+
+## Other rules
+Reading
+- Sound-only events, black, and lines with no length (the outgoing side of a dissolve) aren't listed or written out. An event that's listed twice, with the same number, names and timecodes, counts once.
+- A line that starts with a digit and isn't an event stops the program, as does a grade file that's damaged or has no grade.
+- A file is read as UTF-8, or else as Latin-1. UTF-16 isn't supported.
+- A grade with no id goes by its MediaRef's file name, or else by its own file's name. A ColorCorrectionRef isn't a grade of its own.
+- A missing slope, offset, power or saturation is neutral. The others are written out with the digits that they came with.
+- Grades with the same identifier are separate grades. If their values are the same too, the `occurrence` column numbers them.
+
+Pairing
+- Typed fragments match in any order, and case, accents and `_-./\:~` are ignored. In a tie, an event with no grade comes first, and then the earlier one.
+- With nothing typed, the picker lists every event that the grade may go on, led by those that match its identifier. Nothing is ever paired automatically.
+- Pairing an unshared grade again moves it. Replacing another grade, and removing anything, ask first.
+- A paired grade is shared across its event's scene. For an unpaired one, the editor picks an event to name the scene.
+- A grade that's on several events can't stop being shared. A shared grade with no event counts as unmatched.
+- Undo goes back to the start of the run. To bring back something that an earlier run removed, delete its row from the CSV.
+
+Saving and resuming
+- A saved event is recognized by its number, reel, clip and timecodes, and a saved grade by its identifier, values and occurrence. So a recut event or a revised grade has to be paired again.
+- A row with no pairing or share is dropped silently once its grade or event has left the inputs. So is any removed row.
+- If rows of an edited CSV conflict, the later one counts as stale. A file with other columns is refused, even with `--drop-stale`.
+- If something else writes the CSV during a run, saving stops until that file is moved away. Results that still can't be saved at the end are printed.
+- A name that a spreadsheet could run as a formula is written with a ' before it.
+- The exit code is 0 after `q`, 130 after Ctrl-C, 2 for a wrong command line and 1 for any other failure.
