@@ -44,8 +44,10 @@ pub type Board {
     }
   }
 
+  // Each grade and event on the board is listed once, and nothing else is.
   claim every grade: Id<Grade> { @grade_order.has(grade) == @grades.has(grade) }
   claim every event: Id<Event> { @event_order.has(event) == @events.has(event) }
+  claim @grade_order.all_distinct(grade => grade) and @event_order.all_distinct(event => event)
 
 // An event has at most one grade.
 pub proof fn one_grade_each(board: Board, event: Id<Event>, first: Id<Grade>, second: Id<Grade>) {
@@ -218,6 +220,8 @@ pub fn Board.pairs(self) -> List<(Id<Grade>, Id<Event>)> {
     every event: Id<Event> { result.has((grade, event)) == (@grade_of(event) == grade) }
   }
 
+  claim result.all_distinct(pair => pair.1)
+
   @event_order.filter_map(event => (try @grade_of(event), event))
 }
 
@@ -226,6 +230,8 @@ pub fn Board.unmatched_grades(self) -> List<Id<Grade>> {
     result.has(grade)
       == (@grades.has(grade) and every event: Id<Event> { @grade_of(event) != grade })
   }
+
+  claim result.all_distinct(grade => grade)
 
   prove every grade in @grade_order {
     if @events_of(grade).size > 0 { @grade_of(@events_of(grade)[0]) == grade }
@@ -239,5 +245,19 @@ pub fn Board.unmatched_events(self) -> List<Id<Event>> {
     result.has(event) == (@events.has(event) and @grade_of(event) is none)
   }
 
+  claim result.all_distinct(event => event)
+
   @event_order.filter(event => @grade_of(event) is none)
+}
+
+// Every grade and event on the board is reported either as paired or as unmatched, and never as
+// both.
+pub proof fn all_are_reported(board: Board, grade: Id<Grade>, event: Id<Event>) {
+  claim if board.grades.has(grade) {
+    board.pairs().any(pair => pair.0 == grade) != board.unmatched_grades().has(grade)
+  }
+
+  claim if board.events.has(event) {
+    board.pairs().any(pair => pair.1 == event) != board.unmatched_events().has(event)
+  }
 }
