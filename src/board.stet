@@ -13,6 +13,14 @@ pub data Grade {
 // No two grades on a board have the same key.
 pub fn Grade.key(self) -> List<Text> { @correction.key() + ["{@occurrence}"] }
 
+pub proof fn keys_tell_grades_apart(a: Grade, b: Grade) {
+  claim (a.key() == b.key())
+    == (a.correction.key() == b.correction.key() and a.occurrence == b.occurrence)
+
+  distinct_ints_print_differently(a.occurrence, b.occurrence)
+  prove a.key()[3] == "{a.occurrence}" and b.key()[3] == "{b.occurrence}"
+}
+
 pub type Refusal = outside_scene | on_several_events | not_shared
 
 pub type Board {
@@ -49,21 +57,73 @@ pub type Board {
   claim every event: Id<Event> { @event_order.has(event) == @events.has(event) }
   claim @grade_order.all_distinct(grade => grade) and @event_order.all_distinct(event => event)
 
+  // Nothing is ever lost or altered, apart from a grade's mark. What leaves the board is recorded.
+  claim every method {
+    keeps_grades(old self, self) and keeps_events(old self, self)
+  }
+
+spec fn keeps_grades(before: Board, after: Board) -> Bool {
+  before.removed_grades.is_prefix_of(after.removed_grades) and every id in before.grade_order {
+    was = before.grades.at(id)
+    if after.grades.get(id) is some(now) {
+      now.correction == was.correction and now.occurrence == was.occurrence
+    } else {
+      after.removed_grades.has(was)
+    }
+  }
+}
+
+spec fn keeps_events(before: Board, after: Board) -> Bool {
+  before.removed_events.is_prefix_of(after.removed_events) and every id in before.event_order {
+    was = before.events.at(id)
+    if after.events.get(id) is some(now) { now == was } else { after.removed_events.has(was) }
+  }
+}
+
 // An event has at most one grade.
 pub proof fn one_grade_each(board: Board, event: Id<Event>, first: Id<Grade>, second: Id<Grade>) {
   require board.links.members_of(first).has(event), board.links.members_of(second).has(event)
   claim first == second
 }
 
+// Every grade and event goes on the board, in order, with nothing paired, shared or removed.
 pub fn Board.new(corrections: [Correction], events: [Event]) -> Board {
+  claim result.grade_order.size == corrections.size and result.event_order.size == events.size
+  claim every at, grade in result.grade_order {
+    result.grades.at(grade).correction == corrections[at]
+      and result.grades.at(grade).shared_scene is none
+  }
+
+  claim every at, event in result.event_order { result.events.at(event) == events[at] }
+  claim every event: Id<Event> { result.grade_of(event) is none }
+  claim result.removed_grades.is_empty() and result.removed_events.is_empty()
+
+  // Saved work is found by a grade's key, so two with the same one could swap pairings.
+  claim are_told_apart(result.grades)
+
   var board = Board {}, seen = Map<List<Text>, Int>()
   for correction in corrections {
+    invariant are_told_apart(board.grades)
+    invariant every id in board.grade_order {
+      board.grades.at(id).occurrence <= (seen.get(board.grades.at(id).correction.key()) else 0)
+    }
+
     seen.increment(correction.key())
     board.add_grade(Grade { correction, occurrence: seen[correction.key()] })
   }
 
   for event in events { board.add_event(event) }
   board
+}
+
+spec fn are_told_apart(grades: IdMap<Grade>) -> Bool {
+  every first: Id<Grade> {
+    every second: Id<Grade> {
+      if first != second and grades.get(first) is some(a) and grades.get(second) is some(b) {
+        a.correction.key() != b.correction.key() or a.occurrence != b.occurrence
+      }
+    }
+  }
 }
 
 fn Board.add_grade(edit self, take grade: Grade) { @grade_order.push(@grades.add(grade)) }
@@ -182,6 +242,9 @@ pub fn Board.unpair_grade(edit self, grade: Id<Grade>) {
 pub fn Board.remove_grade(edit self, grade: Id<Grade>) {
   require @grades.has(grade)
   claim not @grades.has(grade) and identical(@events, old @events)
+  claim @removed_grades == old @removed_grades + [(old self).grades.at(grade)]
+  claim @grade_order == (old @grade_order).filter(other => other != grade)
+  claim @removed_events == old @removed_events and @event_order == old @event_order
   claim every other: Id<Grade> {
     other == grade or identical(@grades.get(other), (old self).grades.get(other))
   }
@@ -200,6 +263,9 @@ pub fn Board.remove_grade(edit self, grade: Id<Grade>) {
 pub fn Board.remove_event(edit self, event: Id<Event>) {
   require @events.has(event)
   claim not @events.has(event) and identical(@grades, old @grades)
+  claim @removed_events == old @removed_events + [(old self).events.at(event)]
+  claim @event_order == (old @event_order).filter(other => other != event)
+  claim @removed_grades == old @removed_grades and @grade_order == old @grade_order
   claim every other: Id<Event> {
     other == event or identical(@events.get(other), (old self).events.get(other))
   }
