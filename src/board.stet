@@ -134,6 +134,9 @@ pub fn Board.events_of(self, grade: Id<Grade>) -> [Id<Event>] { @links.members_o
 
 pub fn Board.can_pair(self, grade: Id<Grade>, event: Id<Event>) -> Bool {
   require @grades.has(grade), @events.has(event)
+  claim result
+    == (@grades.at(grade).shared_scene is none
+      or @grades.at(grade).shared_scene == @events.at(event).scene)
 
   scene = @grades.at(grade).shared_scene else return true
   @events.at(event).scene == scene

@@ -12,19 +12,76 @@ pub data Highlights { reel: List<Size>, clip: List<Size> }
 // list. With nothing typed, it has them all, and those that resemble the grade's identifier lead.
 pub fn rank(board: Board, grade: Id<Grade>, typed: Str) -> List<Id<Event>> {
   claim every event in result { board.events.has(event) and board.can_pair(grade, event) }
+  claim every event in board.event_order {
+    if board.can_pair(grade, event) {
+      (_, score) = with_score(board, query_for(board.grades.at(grade), typed), event)
+      result.has(event) == (typed.is_blank() or score is not none)
+    }
+  }
+
+  claim result.all_distinct(event => event)
+  claim every later in 0..result.size {
+    every earlier in 0..later {
+      query = query_for(board.grades.at(grade), typed)
+      may_precede(
+        board,
+        with_score(board, query, result[earlier]),
+        with_score(board, query, result[later]),
+      )
+    }
+  }
 
   query = query_for(board.grades.at(grade), typed)
   var scored = board.event_order
     .filter(event => board.can_pair(grade, event))
-    .map(event => (event, query.score(searched_text(board.events.at(event)))))
+    .map(event => with_score(board, query, event))
+  prove scored.all_distinct(pair => pair.0)
+  prove every pair in scored {
+    board.events.has(pair.0)
+      and board.can_pair(grade, pair.0)
+      and pair == with_score(board, query, pair.0)
+  }
+
+  prove every event in board.event_order {
+    if board.can_pair(grade, event) { scored.has(with_score(board, query, event)) }
+  }
+
   if not typed.is_blank() { scored.retain(((_, score)) => score is not none) }
+  sort_best_first(board, edit scored)
+  prove every pair in scored {
+    board.events.has(pair.0)
+      and board.can_pair(grade, pair.0)
+      and pair == with_score(board, query, pair.0)
+  }
+
+  scored.map(((event, _)) => event)
+}
+
+// An event and its score, which is none if it doesn't match.
+type Scored = (Id<Event>, Int?)
+
+fn with_score(board: Board, query: fuzzy.Query, event: Id<Event>) -> Scored {
+  (event, query.score(searched_text(board.events.at(event))))
+}
+
+fn sort_best_first(board: Board, edit scored: List<Scored>) {
+  claim is_permutation(scored, old scored)
+  claim every later in 0..scored.size {
+    every earlier in 0..later { may_precede(board, scored[earlier], scored[later]) }
+  }
 
   // A truncated name ties with its neighbors, and then an event that needs a grade is likelier.
   scored.sort_by(((event, score)) => {
     (score is none, -(score else 0), board.grade_of(event) is not none)
   })
+}
 
-  scored.map(((event, _)) => event)
+spec fn may_precede(board: Board, first: Scored, second: Scored) -> Bool {
+  if first.1 == second.1 {
+    board.grade_of(first.0) is none or board.grade_of(second.0) is not none
+  } else {
+    first.1 is some(better) and (second.1 is none or (second.1 is some(worse) and better > worse))
+  }
 }
 
 pub fn highlights(grade: Grade, typed: Str, event: Event) -> Highlights {

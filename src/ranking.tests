@@ -1,5 +1,5 @@
 import ./cdl { Correction }
-import ./samples { sample_board, sample_event }
+import ./samples { sample_board, sample_corrections, sample_event }
 
 // Returns the numbers of the ranked events, as in "2 1".
 fn ranked(board: Board, grade: Size, typed: Str) -> Text {
@@ -33,6 +33,59 @@ test "in a tie, an event with no grade comes first" {
   expect ranked(board, 0, "kitchen") == "1 2"
   board.pair(board.grade_order[1], board.event_order[0])
   expect ranked(board, 0, "kitchen") == "2 1"
+}
+
+test "a long list is whole, and events that tie stay in the order of the cut" {
+  var board = Board.new(
+    sample_corrections(),
+    List.filled_by(300, at => sample_event(at, "A001", "Kitchen", "12")),
+  )
+  (grade, events) = (board.grade_order[0], copy board.event_order)
+  if each(false, true) { board.share(grade, "12") }
+  board.pair(board.grade_order[1], events[7])
+  expect rank(board, grade, each("", "kit")) == events[..7] + events[8..] + [events[7]]
+}
+
+table Letter | text: Str {
+  a          | "a"
+  capital_a  | "A"
+  b          | "b"
+  seven      | "7"
+  underscore | "_"
+  space      | " "
+}
+
+type Name = List<Letter> where it.size <= 6
+
+fn spelled(name: Name) -> Text { name.map(letter => letter.text).join("") }
+
+// True if the letters of each fragment are in the name, in order.
+fn has_fragments(name: Str, typed: Str) -> Bool {
+  typed.lower_ascii().replace("_", "").words().all(fragment => {
+    var found = 0
+    for byte in name.lower_ascii().bytes {
+      if fragment.get(found) == byte { found += 1 }
+    }
+
+    found == fragment.size
+  })
+}
+
+test "an event is listed just when it has the typed letters" (
+  names: List<(Name, Name)>,
+  typed: Name,
+) {
+  events = names.map(((reel, clip)) => sample_event(1, spelled(reel), spelled(clip), none))
+  board = Board.new(sample_corrections(), events)
+  listed = rank(board, board.grade_order[0], spelled(typed))
+  for at, event in events {
+    expect listed.has(board.event_order[at])
+      == has_fragments(event.reel + event.clip, spelled(typed))
+  }
+}
+
+test "each kind of punctuation is ignored" {
+  expect ranked(sample_board(), 2, "kit{each("_", "-", ".", "/", "\\", ":", "~")}clo") == "2"
 }
 
 test "a shared grade is offered only its scene" {
