@@ -26,6 +26,9 @@ pub ReadError is Shown {
 
 // Returns the events that can take a grade, in the list's order.
 pub fn read_events(text: Str) -> List<Event> {
+  // Saved work is found by an event's key, so two with the same one could swap pairings.
+  claim if succeeds { result.all_distinct(event => event.key()) }
+
   // A dissolve or a wipe has two lines with one number, and its comments come after both.
   var shots = List<Event>(), same_number = List<Event>()
   for index, line in text.replace("\r\n", "\n").replace("\r", "\n").lines() {
@@ -39,22 +42,62 @@ pub fn read_events(text: Str) -> List<Event> {
   }
 
   shots.append(same_number)
+  events = gradable_events(shots)
+  if events.is_empty() { fail ReadError.no_events }
+  events
+}
+
+// Leaves out black, lines with no length, and repeats.
+fn gradable_events(shots: [Event]) -> List<Event> {
+  claim every shot in shots {
+    if needs_grade(shot) {
+      any event in result { is_same_shot(event, shot) }
+    }
+  }
+
+  claim every event in result {
+    any shot in shots { needs_grade(shot) and is_same_shot(event, shot) }
+  }
+
+  claim result.all_distinct(event => event.key())
 
   var events = List<Event>(), seen = Set<List<Text>>()
-  for shot in shots {
+  for done, shot in shots {
+    invariant every key: List<Text> { seen.has(key) == events.any(event => event.key() == key) }
+    invariant events.all_distinct(event => event.key())
+    invariant every earlier in shots[..done] {
+      if needs_grade(earlier) {
+        any event in events { is_same_shot(event, earlier) }
+      }
+    }
+
+    invariant every event in events {
+      any earlier in shots { needs_grade(earlier) and is_same_shot(event, earlier) }
+    }
+
     // The outgoing side of a dissolve has no length. It only repeats the end of the shot before.
     if shot.is_black() or shot.record_in == shot.record_out or seen.has(shot.key()) { continue }
     seen.add(shot.key())
     events.push(Event { ..shot, scene: shot.scene else slate_scene(shot.clip) })
   }
 
-  if events.is_empty() { fail ReadError.no_events }
   events
 }
+
+spec fn needs_grade(shot: Event) -> Bool {
+  not shot.is_black() and shot.record_in != shot.record_out
+}
+
+// True if the two differ in nothing but their scenes.
+spec fn is_same_shot(a: Event, b: Event) -> Bool { a == Event { ..b, scene: a.scene } }
 
 // What tells one event from another. The scene is left out, since an editor may add it later.
 pub fn Event.key(self) -> List<Text> {
   [@number, @reel, @clip, @source_in, @source_out, @record_in, @record_out]
+}
+
+pub proof fn keys_tell_events_apart(a: Event, b: Event) {
+  claim (a.key() == b.key()) == is_same_shot(a, b)
 }
 
 fn Event.is_black(self) -> Bool { @reel.upper_ascii() is "BL" | "BLK" | "BLACK" }

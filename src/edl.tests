@@ -75,9 +75,69 @@ test "an event that's listed twice counts once, but a number may be used again" 
   expect summary(["1 A V C {times}", "1 A V C {times}", "1 B V C {times}"]) == ["1|A||-", "1|B||-"]
 }
 
+test "lines that differ in any one way are two events" {
+  line = "1 A V C {times}"
+  other = each(
+    line.replace("1 A", "2 A"),
+    line.replace("1 A", "1 B"),
+    line.replace("01:00:00:00", "01:00:00:01"),
+    line.replace("01:00:05:00", "01:00:05:01"),
+    line.replace("10:00:00:00", "10:00:00:01"),
+    line.replace("10:00:05:00", "10:00:05:01"),
+    line.replace("10:00:00:00 10:00:05:00", "10:00:20:00 10:00:25:00"),
+    "{line}\n* FROM CLIP NAME: other",
+  )
+  expect summary([line, "* FROM CLIP NAME: shot", other, "* FROM CLIP NAME: shot"]).size == 2
+}
+
+test "a freeze frame has no source length, but it's in the cut" {
+  expect summary(["1 A V C 01:00:00:00 01:00:00:00 10:00:00:00 10:00:05:00"]) == ["1|A||-"]
+}
+
+test "black goes by any of its names, and other reels don't" {
+  expect summary(["1 {each("BL", "blk", "Black")} V C {times}", "2 BLUE V C {times}"])
+    == ["2|BLUE||-"]
+}
+
+test "a byte-order mark doesn't hide the first event" {
+  expect summary(["\u{feff}1 A V C {times}", "2 B V C {times}"]) == ["1|A||-", "2|B||-"]
+}
+
 test "a scene comment comes before the slate" {
   expect summary(["1 A V C {times}", "* FROM CLIP NAME: 12A-3"]) == ["1|A|12A-3|12"]
   expect summary(["1 A V C {times}", "* SCENE: 9B", "* FROM CLIP NAME: 12A-3"]) == ["1|A|12A-3|9B"]
+}
+
+type Edit = cut | dissolve | fade_in | sound | black
+data Entry { kind: Edit, has_name: Bool, has_scene: Bool }
+
+test "every shot of a cut is read, in order, with its own name and scene" (entries: List<Entry>) {
+  var lines: List<Text> = ["0 FIRST V C {times}"], expected: List<Text> = ["0|FIRST||-"]
+  for index, entry in entries {
+    number = index + 1
+    lines.append(match entry.kind {
+      :cut => ["{number} A V C {times}"]
+      :dissolve => [
+        "{number} B V C {no_length}",
+        "{number} A V D 030 {times}",
+        "* FROM CLIP NAME: outgoing",
+      ]
+      :fade_in => ["{number} BL V C {no_length}", "{number} A V D 030 {times}"]
+      :sound => ["{number} A A2 C {times}"]
+      :black => ["{number} BL V C {times}"]
+    })
+
+    name = if entry.has_name { "clip {number}" } else { "" }
+    lines.push(
+      "* {if entry.kind is :dissolve | :fade_in { "TO" } else { "FROM" }} CLIP NAME: {name}"
+    )
+    lines.push(if entry.has_scene { "* SCENE: {number}" } else { "* SCENE TO COME" })
+    if entry.kind is not (:sound | :black) {
+      expected.push("{number}|A|{name}|{if entry.has_scene { "{number}" } else { "-" }}")
+    }
+  }
+
+  expect summary(lines.map(line => line[..])) == expected
 }
 
 test "a slate gives its scene" {
