@@ -14,14 +14,14 @@ pub fn load_board(edit_list: cli.File, grade_files: [cli.File]) -> Board {
     fail Failure { message: "can't read the edit list {edit_list}: {e}" }
   }
 
-  var corrections = List<Correction>()
-  for index, file in grade_files {
+  var corrections = List<Correction>(), seen = Set<GradeFile>()
+  for file in grade_files {
     // A file that two shell patterns both match would otherwise give each of its grades twice.
-    if grade_files[..index].any(earlier => earlier.text() == file.text()) { continue }
+    grade_file = read_grade_file(file)
+    if seen.has(grade_file) { continue }
+    seen.add(grade_file)
 
-    (whole, after_folder) = file.text().cut_last('/')
-    document = read_text(file)
-    found = cdl.read_corrections(document, after_folder else whole) catch e {
+    found = cdl.read_corrections(grade_file.document, grade_file.name) catch e {
       fail Failure { message: "can't read the grades in {file}: {e}" }
     }
 
@@ -29,6 +29,20 @@ pub fn load_board(edit_list: cli.File, grade_files: [cli.File]) -> Board {
   }
 
   Board.new(corrections, events)
+}
+
+// Two of these are equal if they're the same file, however its folder was spelled. The name counts
+// because a grade may go by it, and the document because some network disks repeat inodes.
+type GradeFile { name: Text, document: Text, device_and_inode: (Int, Int)? }
+
+fn read_grade_file(file: cli.File) -> GradeFile {
+  (whole, after_folder) = file.text().cut_last('/')
+  stat = io.stat(file.path()) catch e { fail Failure { message: "{e}" } }
+  GradeFile {
+    name: after_folder else whole,
+    document: read_text(file),
+    device_and_inode: stat.map(found => (found.device, found.inode)),
+  }
 }
 
 // Older editing systems write Latin-1.

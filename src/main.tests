@@ -1,8 +1,10 @@
 // These tests run the real main on a simulated machine, so waiting takes no time.
 import csv
+import file_details
 import extra/tui
 import server/scenarios {
-  HostProcess, becomes_true, read_file, run_command, set_disk_fault, start_command, write_file,
+  HostProcess, becomes_true, main_host, read_file, run_command, set_disk_fault, start_command,
+  write_file,
 }
 
 const edit_list: [u8] = embed "../example/reel1.edl"
@@ -37,10 +39,23 @@ fn quit(process: HostProcess) -> Int? {
   process.wait_for_exit(1m)
 }
 
-// Returns the event and the grade of each pair in the saved file.
-fn saved_pairs() -> List<Text> {
+fn saved_rows(status: Str) -> List<List<Text>> {
   rows = csv.rows(read_file("out.csv") else "", ',') catch e { panic("the file is damaged: {e}") }
-  rows.filter(cells => cells[0] == "paired").map(cells => "{cells[1]} {cells[9]}")
+  rows.filter(cells => cells[0] == status)
+}
+
+// Returns the event and the grade of each pair in the saved file.
+fn saved_pairs() -> List<Text> { saved_rows("paired").map(cells => "{cells[1]} {cells[9]}") }
+
+// Returns the identifier, occurrence and file of each grade that these files give.
+fn loaded_grades(files: Str) -> List<Text> {
+  expect quit(start("-o out.csv reel1.edl {files}")) == 0
+  saved_rows("unmatched grade").map(cells => "{cells[9]} {cells[12]} {cells[13]}")
+}
+
+fn write_grade(path: Str, identifier: Str) {
+  main_host()
+    .edit_disk(disk => disk.files[path] = copy "<ColorCorrection id='{identifier}'/>".bytes)
 }
 
 // Returns what the program says as it refuses to start.
@@ -57,6 +72,39 @@ test "the files are shown, and q quits" with scenarios {
     press(process, "\t", "14-4 Street night")
     expect quit(process) == 0
     expect read_file("out.csv")?.count("unmatched ") == 6 + 8
+  })
+}
+
+test "files with one name in different folders are all read, in order" with scenarios {
+  with_example(() => {
+    write_grade("day1/grades.ccc", "first")
+    write_grade("day2/grades.ccc", "second")
+    write_grade("day3/grades.ccc", "first")
+    expect loaded_grades("day1/grades.ccc day2/grades.ccc day3/grades.ccc")
+      == ["first 1 grades.ccc", "second 1 grades.ccc", "first 2 grades.ccc"]
+  })
+}
+
+// Otherwise each of its grades could be attached to two events without being shared.
+test "a file that's named twice is read once, however its path is spelled" with scenarios {
+  with_example(() => {
+    write_grade("day1/a.cc", "first")
+    write_grade("day1/b.cc", "second")
+    main_host()
+      .run_function(() => file_details.make_symlink("day1", "latest") catch e { panic("{e}") })
+    again = each("day1/a.cc", "./day1/a.cc", "day1/../day1/a.cc", "latest/a.cc")
+    expect loaded_grades("day1/a.cc {again} day1/b.cc") == ["first 1 a.cc", "second 1 b.cc"]
+  })
+}
+
+test "a link with a name of its own is a grade of its own" with scenarios {
+  with_example(() => {
+    write_grade("day1/shot1.cc", "")
+    main_host().run_function(() => file_details.make_symlink("shot1.cc", "day1/shot2.cc") catch e {
+      panic("{e}")
+    })
+
+    expect loaded_grades("day1/shot1.cc day1/shot2.cc") == ["shot1 1 shot1.cc", "shot2 1 shot2.cc"]
   })
 }
 
