@@ -24,13 +24,55 @@ type Index {
 
 // `board` has to be new.
 pub fn restore(edit board: Board, rows: [Row]) -> List<StaleRow> {
+  // Each saved pairing is put back, or else its line is reported.
+  claim every row in rows {
+    if row.status is :paired and not result.any(stale => stale.line == row.line) {
+      any event in (old board).event_order {
+        board.grade_of(event) is some(grade) and names_pair(row, old board, grade, event)
+      }
+    }
+  }
+
+  // No pairing is made up.
+  claim every event: Id<Event> {
+    if board.grade_of(event) is some(grade) and (old board).grade_of(event) is none {
+      any row in rows {
+        row.status is :paired and names_pair(row, old board, grade, event)
+      }
+    }
+  }
+
   var index = Index {
     grades: Map.of(board.grade_order, id => (board.grades.at(id).key(), id)),
     events: Map.of(board.event_order, id => (board.events.at(id).key(), id)),
   }
 
   var stale = List<StaleRow>()
-  for row in rows {
+  prove every key, grade in index.grades {
+    board.grades.has(grade) and board.grades.at(grade).key() == key
+  }
+
+  prove every key, event in index.events {
+    board.events.has(event) and board.events.at(event).key() == key
+  }
+
+  spec first = index
+  for done, row in rows {
+    invariant identical(index.grades, first.grades) and identical(index.events, first.events)
+    invariant every earlier in rows[..done] {
+      if earlier.status is :paired and not stale.any(each => each.line == earlier.line) {
+        first.events.get(earlier.event_key) is some(event)
+          and board.grade_of(event) is some(grade)
+          and first.grades.get(earlier.grade_key) == grade
+      }
+    }
+
+    invariant every event: Id<Event> {
+      if board.grade_of(event) is some(grade) and (old board).grade_of(event) is none {
+        any earlier in rows { first.pair_in(earlier) == (grade, event) }
+      }
+    }
+
     restore_row(edit board, edit index, row) catch misfit {
       stale.push(StaleRow { line: row.line, misfit })
     }
@@ -39,13 +81,38 @@ pub fn restore(edit board: Board, rows: [Row]) -> List<StaleRow> {
   stale
 }
 
+spec fn names_pair(row: Row, board: Board, grade: Id<Grade>, event: Id<Event>) -> Bool {
+  board.grades.get(grade) is some(named_grade)
+    and named_grade.key() == row.grade_key
+    and board.events.get(event) is some(named_event)
+    and named_event.key() == row.event_key
+}
+
+spec fn Index.pair_in(self, row: Row) -> (Id<Grade>, Id<Event>)? {
+  if row.status is not :paired { return none }
+  (try @grades.get(row.grade_key), try @events.get(row.event_key))
+}
+
 // A row with no pairing and no mark loses nothing if its grade or event has gone from the inputs.
 fn restore_row(edit board: Board, edit index: Index, row: Row) {
+  claim identical(index.grades, (old index).grades) and identical(index.events, (old index).events)
+  claim if succeeds and row.status is :paired {
+    index.pair_in(row) is some((grade, event)) and board.grade_of(event) == grade
+  }
+
+  claim every event: Id<Event> {
+    board.grade_of(event) == (old board).grade_of(event)
+      or ((old board).grade_of(event) is none
+        and board.grade_of(event) is some(grade)
+        and index.pair_in(row) == (grade, event))
+  }
+
   match row.status {
     :paired => {
       grade = restore_mark(edit board, edit index, row)
       event = index.events.get(row.event_key) else fail Misfit.no_event
-      would_move = row.shared_scene is none and not board.events_of(grade).is_empty()
+      would_move =
+        board.grades.at(grade).shared_scene is none and not board.events_of(grade).is_empty()
       if would_move or not is_free(board, event) { fail Misfit.conflict }
       board.pair(grade, event) catch _ { fail Misfit.outside_scene }
     }
