@@ -120,10 +120,10 @@ fn restore_row(edit board: Board, edit index: Index, row: Row) {
       _ = restore_mark(edit board, edit index, row)
     }
     :unmatched_event => {}
-    :removed_grade => if index.grades.has(row.grade_key) {
-      grade = restore_mark(edit board, edit index, row)
-      if not board.events_of(grade).is_empty() { fail Misfit.conflict }
-      board.remove_grade(grade)
+    :removed_grade => if index.grades.get(row.grade_key) is some(grade) {
+      is_shared = board.grades.get(grade)?.shared_scene is not none
+      if is_shared or not board.events_of(grade).is_empty() { fail Misfit.conflict }
+      board.remove_grade(restore_mark(edit board, edit index, row))
     }
     :removed_event => if index.events.get(row.event_key) is some(event) {
       if not is_free(board, event) { fail Misfit.conflict }

@@ -1,3 +1,4 @@
+import random
 import ./cdl { Correction }
 import ./report { read_report, write_report }
 import ./samples {
@@ -79,4 +80,110 @@ test "where an edited report contradicts itself, the earlier line wins" {
 test "two reports run together never cause a panic" (first: List<Step>, second: List<Step>) {
   extra = write_report(board_after(second)).lines()[1..].join("\n")
   expect resumed(sample_board(), write_report(board_after(first)) + extra) succeeds
+}
+
+test "an event that has changed in any way doesn't get the old grade" {
+  var events = sample_events()
+  was = events[2]
+  later = "11:00:00:00"
+  events[2] = each(
+    Event { ..was, number: "009" },
+    Event { ..was, reel: "B002C002" },
+    Event { ..was, source_in: later },
+    Event { ..was, source_out: later },
+    Event { ..was, record_in: later },
+    Event { ..was, record_out: later },
+  )
+  expect resumed(Board.new(sample_corrections(), events), saved_work()) == ("00--", [:no_event])
+}
+
+test "a grade that has changed in any way doesn't get the old event" {
+  var corrections = sample_corrections()
+  was = corrections[1]
+  corrections[1] = each(
+    Correction { ..was, identifier: "street" },
+    Correction { ..was, slope: "2 2 2" },
+    Correction { ..was, offset: "2 2 2" },
+    Correction { ..was, saturation: "2" },
+  )
+  expect resumed(Board.new(corrections, sample_events()), saved_work()) == ("00--", [:no_grade])
+}
+
+test "a grade keeps its events when its file is renamed" {
+  corrections = sample_corrections().map(correction => Correction { ..correction, file: "all.ccc" })
+  expect resumed(Board.new(corrections, sample_events()), saved_work()) == ("001-", [])
+}
+
+test "a share is work, even if its grade has no event" {
+  text = write_report(board_after([:share(0, :kitchen)]))
+  expect resumed(Board.new([], sample_events()), text) == ("----", [:no_grade])
+}
+
+test "names that a spreadsheet could misread come back as they were" {
+  name = each(
+    "=1+1",
+    "'=1+1",
+    "''",
+    "-x",
+    "+1",
+    "@a",
+    "a,=b",
+    "a;'-b",
+    "\t=",
+    "a\rb",
+    "a\r\nb",
+    `"a"`,
+    " a ",
+    "\u{feff}a",
+  )
+  fresh =
+    Board.new([Correction { identifier: name, file: name }], [sample_event(1, name, name, name)])
+  var worked = copy fresh
+  worked.share(worked.grade_order[0], name)
+  worked.fill_scene(worked.grade_order[0])
+  expect_round_trip(fresh, worked)
+}
+
+// Returns the board that these lines of a report give, and the numbers of the stale lines.
+fn restored(lines: [Str]) -> (Board, List<Int>) {
+  var board = sample_board()
+  stale = restore(edit board, read_report(lines.join("\n")))
+  (board, stale.map(row => row.line))
+}
+
+test "the rows of a report may be in any order" (steps: List<Step>, seed: Int) {
+  worked = board_after(steps)
+  written = write_report(worked)
+  var lines = written.lines(), rng = random.new(seed)
+  rng.shuffle(edit lines[1..])
+  (board, stale) = restored(lines)
+  expect stale == [] and write_report(board).lines().sorted() == lines.sorted()
+}
+
+test "a later line never takes away a share or a removal" (first: List<Step>, second: List<Step>) {
+  (before, extra) = (board_after(first), write_report(board_after(second)))
+  written = write_report(before)
+  (board, stale) = restored(written.lines() + extra.lines()[1..])
+  expect stale.all(line => line > written.lines().size)
+  expect before.removed_grades.all(grade => board.removed_grades.has(grade))
+  expect before.removed_events.all(event => board.removed_events.has(event))
+  for id in before.grade_order {
+    if before.grades.at(id).shared_scene is some(scene) {
+      expect board.grades.get(id)?.shared_scene == scene
+    }
+  }
+}
+
+test "a shared grade isn't removed by a later line" {
+  shared_lines = write_report(board_after([:share(0, :kitchen)]))
+  removal = write_report(board_after([:share(0, :kitchen), :remove_grade(0)]))
+  (board, stale) = restored(shared_lines.lines() + removal.lines().last_items(1))
+  expect stale == [9] and board.grades.size() == 3
+}
+
+test "a grade stays shared when all of its events have been recut" {
+  events = sample_events().map(event => Event { ..event, record_out: "11:00:00:00" })
+  var board = Board.new(sample_corrections(), events)
+  expect restore(edit board, read_report(saved_work())).map(row => row.line) == [2, 3, 4]
+  expect board.grades.values.map(grade => grade.shared_scene else "-") == ["12", "-", "-"]
 }
