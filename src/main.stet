@@ -28,6 +28,9 @@ Options is cli.Cli {
   edit_list as "EDL", grades as "GRADES", out as "-o --out FILE", drops_stale as "--drop-stale"
 }
 
+// The results are the only file that's written, and `Results.save` is the only way to write it.
+claim never uses files except [files.read, Results.save]
+
 // How long the program has to finish after a signal such as SIGTERM.
 const time_to_stop = 5s
 const save_interval = 250ms
