@@ -39,6 +39,50 @@ test "a grade with no id goes by its media, or else by its file" {
     == ["A001C003.mov", "own", "day.1"]
 }
 
+test "grades that are the same in every way are all kept" {
+  expect identifiers(`<ColorCorrection id="a"/>`.repeat(2)) == ["a", "a"]
+}
+
+test "an id may be escaped, and the media may have a Windows path" {
+  expect identifiers(`<ColorCorrection id="R&amp;D"/>`) == ["R&D"]
+  expect identifiers(`<ColorCorrection/><MediaRef ref="D:\cards\A001.mov"/>`) == ["A001.mov"]
+}
+
+test "a reference to a grade isn't one" {
+  expect identifiers(`<ColorCorrection id="a"/><ColorCorrectionRef ref="a"/>`) == ["a"]
+}
+
+test "each value goes to its own grade, and a missing one is neutral" (
+  given: List<(u8?, u8?, u8?, u8?)>,
+) {
+  var document = `<ColorCorrection id="first"/>`
+  var expected: List<Correction> = [Correction { identifier: "first", file: "a.ccc" }]
+  for at, (slope, offset, power, saturation) in given {
+    correction = Correction {
+      identifier: "{at}",
+      file: "a.ccc",
+      slope: slope.map(n => "{n} 2 3") else "1 1 1",
+      offset: offset.map(n => "4 {n} 5") else "0 0 0",
+      power: power.map(n => "6 7 {n}") else "1 1 1",
+      saturation: saturation.map(n => "0.{n}") else "1",
+    }
+
+    document.add("<ColorCorrection id='{at}'><SOPNode>")
+    if slope is not none { document.add("<Slope>{correction.slope}</Slope>") }
+    if offset is not none { document.add("<Offset>{correction.offset}</Offset>") }
+    if power is not none { document.add("<Power>{correction.power}</Power>") }
+    document.add("</SOPNode><SatNode>")
+    if saturation is not none {
+      document.add("<Saturation>{correction.saturation}</Saturation>")
+    }
+
+    document.add("</SatNode></ColorCorrection>")
+    expected.push(correction)
+  }
+
+  expect read_corrections(document, "a.ccc") == expected
+}
+
 test "a value that isn't the right count of numbers is refused, with its line" {
   damaged = collection.replace("-0.01 0 1e-3", each("", "0 0", "0 0 0 0", "0 0 nan", "0,1 0 0"))
   expect identifiers(damaged) fails scan.ParseError {
@@ -51,7 +95,11 @@ test "a value that isn't the right count of numbers is refused, with its line" {
 test "a value in the wrong place is refused" {
   slope = "<Slope>1 1 1</Slope>"
   expect identifiers(
-    each(slope, "<ColorCorrection>{slope}</ColorCorrection>")
+    each(
+      slope,
+      "<ColorCorrection>{slope}</ColorCorrection>",
+      "<a><ColorCorrection/><SOPNode>{slope}</SOPNode></a>",
+    )
   ) fails scan.ParseError { message: "<Slope> isn't in a node of a <ColorCorrection>", .. }
 }
 

@@ -99,6 +99,22 @@ test "black goes by any of its names, and other reels don't" {
     == ["2|BLUE||-"]
 }
 
+test "a line is read however a tool lays it out" {
+  line = each(
+    "  1 A V C {times}",
+    "1\tA\tV\tC\t{times}\t",
+    "1 A V KB {times}",
+    "1 A V KO 030 {times}",
+    "1 A V C 01:00:00;00 01:00:05;00 10:00:00.00 10:00:05,00",
+  )
+  expect summary([line, " * From Clip Name : shot", "*scene:4"]) == ["1|A|shot|4"]
+}
+
+test "an empty comment says nothing" {
+  expect summary(["1 A V C {times}", "* FROM CLIP NAME: 12-3", "* SCENE:", "* TO CLIP NAME: "])
+    == ["1|A|12-3|12"]
+}
+
 test "a byte-order mark doesn't hide the first event" {
   expect summary(["\u{feff}1 A V C {times}", "2 B V C {times}"]) == ["1|A||-", "2|B||-"]
 }
@@ -145,8 +161,9 @@ test "a slate gives its scene" {
 }
 
 test "other names give no scene" {
-  expect slate_scene(each("", "12", "A001C003_2", "20260101_12", "001_0042", "12 Angry", "é-1"))
-    is none
+  expect slate_scene(
+    each("", "12", "A001C003_2", "20260101_12", "001_0042", "12 Angry", "é-1", "24FPS_1")
+  ) is none
 }
 
 test "a damaged event is refused, with its line" {
