@@ -30,6 +30,8 @@ pub fn read_corrections(document: Str, file: Str) -> List<Correction> {
     }
   }
 
+  // Each value that has been read, by the position of its grade and its own name.
+  var values = Map<(Size, Text), Text>()
   for position, element in found {
     if element.name == "ColorCorrection" {
       identifier = identifier_of(element, media_names.get(element.parent), file)
@@ -39,11 +41,17 @@ pub fn read_corrections(document: Str, file: Str) -> List<Correction> {
       node = element.parent else fail misplaced(document, element)
       owner = found[node].parent else fail misplaced(document, element)
       edit correction = corrections.get(owner) else fail misplaced(document, element)
+      value = numbers(document, element, if element.name == "Saturation" { 1 } else { 3 })
+      if values.get_or_insert((owner, element.name), value) != value {
+        message = "<{element.name}> differs from an earlier one in its <ColorCorrection>"
+        fail scan.new(document).error_at(element.offset, message)
+      }
+
       match element.name {
-        "Slope" => correction.slope = numbers(document, element, 3)
-        "Offset" => correction.offset = numbers(document, element, 3)
-        "Power" => correction.power = numbers(document, element, 3)
-        else => correction.saturation = numbers(document, element, 1)
+        "Slope" => correction.slope = value
+        "Offset" => correction.offset = value
+        "Power" => correction.power = value
+        else => correction.saturation = value
       }
     }
   }

@@ -103,6 +103,18 @@ test "a value in the wrong place is refused" {
   ) fails scan.ParseError { message: "<Slope> isn't in a node of a <ColorCorrection>", .. }
 }
 
+test "a grade may repeat a value, but not contradict it" {
+  same = collection.replace("</SOPNode>", "<Power>1 1 1.2</Power></SOPNode>")
+  expect read_corrections(same, "a.ccc") == read_corrections(collection, "a.ccc")
+  expect identifiers(
+    collection.replace("</SOPNode>", "<Power>2 2 2</Power></SOPNode>")
+  ) fails scan.ParseError {
+    message: "<Power> differs from an earlier one in its <ColorCorrection>",
+    line: 10,
+    ..,
+  }
+}
+
 test "a file with no grade is refused" {
   expect identifiers(each("", "TITLE: REEL 1", "<html/>")) fails scan.ParseError { .. }
 }
