@@ -58,6 +58,11 @@ fn autosave(path: Path, edit state: State) {
 }
 
 fn run(options: Options) -> ui.Ending {
+  // A run never ends well unless the board was saved after its screen closed.
+  claim if succeeds {
+    after ui.run returned _ { Results.save returned _ }
+  }
+
   var board = inputs.load_board(options.edit_list, options.grades)
   results = Results.open(options.out, edit board, options.drops_stale)
   var state = State { app: App.new(board), results }

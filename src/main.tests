@@ -1,6 +1,7 @@
 // These tests run the real main on a simulated machine, so waiting takes no time.
 import csv
 import file_details
+import unix
 import extra/tui
 import server/scenarios {
   HostProcess, becomes_true, main_host, read_file, run_command, set_disk_fault, start_command,
@@ -140,8 +141,9 @@ test "work is saved at a signal, and the next run carries on from it" with scena
   with_example(() => {
     first = start()
     press(first, "\r\r", "Paired a001c0")
-    first.signal(each(:term, :hup))
-    expect first.wait_for_exit(1m) is not none and saved_pairs() == ["001 a001c0"]
+    (signal, exit_code): (unix.SignalKind, Int) = each((:term, 143), (:hup, 129))
+    first.signal(signal)
+    expect first.wait_for_exit(1m) == exit_code and saved_pairs() == ["001 a001c0"]
 
     second = start()
     press(second, "n\r\r", "Grades: 4 of 6 unmatched")
@@ -157,6 +159,45 @@ test "changes and undos are saved without quitting" with scenarios {
     process.type_text("u")
     expect becomes_true(5s, () => saved_pairs() == ["001 a001c0"])
     expect quit(process) == 0
+  })
+}
+
+test "a change outlasts a power cut half a second later" with scenarios {
+  with_example(() => {
+    process = start()
+    press(process, "\r\r", "Paired a001c0")
+    scenarios.wait(500ms)
+    scenarios.power_loss()
+    expect saved_pairs() == ["001 a001c0"]
+  })
+}
+
+test "work is saved if the keyboard goes away" with scenarios {
+  with_example(() => {
+    process = start()
+    press(process, "\r\r", "Paired a001c0")
+    process.close_input()
+    expect process.wait_for_exit(1m) is not none and saved_pairs() == ["001 a001c0"]
+  })
+}
+
+test "the file isn't written again while nothing changes" with scenarios {
+  with_example(() => {
+    process = start()
+    process.type_text("\r\r")
+    scenarios.wait(1s)
+    changes = main_host().edit_disk(disk => disk.changes_tried)
+    process.type_text("n\t")
+    scenarios.wait(5s)
+    expect main_host().edit_disk(disk => disk.changes_tried) == changes and quit(process) == 0
+  })
+}
+
+test "a key that closely follows Esc isn't lost" with scenarios {
+  with_example(() => {
+    process = start()
+    process.type_text("\r\x1bq")
+    expect process.wait_for_exit(1m) == 0
   })
 }
 
@@ -185,6 +226,33 @@ test "a file that isn't a report is left alone" with scenarios {
   with_example(() => {
     expect refusal("--drop-stale -o reel1.edl reel1.edl grades.ccc").contains("can't resume")
     expect read_file("reel1.edl") == edit_list.utf8()
+  })
+}
+
+test "a report that has been saved in another encoding is left alone" with scenarios {
+  with_example(() => {
+    expect quit(start()) == 0
+    latin1 = (read_file("out.csv") else "").bytes.replace("Gulls", ['C', 'a', 'f', 0xe9])
+    write_file("out.csv", latin1)
+    expect refusal("--drop-stale {arguments}").contains("it isn't UTF-8")
+    expect scenarios.read_file_bytes("out.csv") == latin1
+  })
+}
+
+test "results that can't be saved are printed whole, and can't control the terminal"
+    with scenarios {
+  with_example(() => {
+    write_file("reel1.edl", edit_list.replace("Gulls", "Gulls\x1b]0;title\x07"))
+    process = start()
+    process.type_text("\r\r")
+    expect becomes_true(5s, () => saved_pairs().size == 1)
+    work = read_file("out.csv") else ""
+    write_file("out.csv", "my notes")
+    expect quit(process) == 1 and read_file("out.csv") == "my notes"
+
+    printed = process.terminal_output()
+    expect work.lines().all(line => printed.contains(line.cut('\x1b').0))
+    expect not printed.contains("\x1b]0;title")
   })
 }
 

@@ -43,5 +43,6 @@ test "another file, or a report with other columns or statuses, isn't read" {
 
   expect read_report(written.replace("unmatched event", "done")) fails NotAReport { line: 5 }
   expect read_report(written + "paired,001\n") fails NotAReport { line: 9 }
+  expect read_report(written.trim_end() + ",a note") fails NotAReport { line: 8 }
   expect read_report("") == []
 }
