@@ -87,6 +87,13 @@ pub fn App.search(edit self, typed: Str) {
 
 // Acts on the picker's selected event. It asks before it takes an event from another grade.
 pub fn App.choose(edit self) {
+  // Until there's an answer, every other grade keeps its events.
+  claim every event: Id<Event> {
+    if (old self).board().grade_of(event) is some(grade) and (old @picker)?.grade != grade {
+      @board().grade_of(event) == grade
+    }
+  }
+
   picker = @picker else return
   event = picker.matches.get(picker.row) else return
   if picker.purpose is :share { return @share_across_scene_of(picker.grade, event) }

@@ -1,9 +1,12 @@
 // A Session runs the view with no terminal.
-import ./samples { pairings, sample_board }
+import random
+import ./board { Board }
+import ./samples { Step, board_after, pairings, sample_board, sample_corrections, sample_event }
 
 const escape = "\x1b"
 const up = "\x1b[A"
 const down = "\x1b[B"
+const page_down = "\x1b[6~"
 
 type Rows = Int where 0 <= it <= 40
 type Screen { app: App, session: ui.Session }
@@ -98,6 +101,19 @@ test "it asks before replacing another grade" {
   expect pairings_after("\rwide\r\rwide\ry") == "1---"
 }
 
+test "it asks before replacing a grade, even if one of the two is shared" {
+  expect pairings_after("s\rf{down}\rwide\r") == "00--"
+  expect pairings_after("s\rf{down}\rwide\ry") == "10--"
+  expect pairings_after("\rwide\rskit\r\rwide\r") == "0---"
+  expect pairings_after("\rwide\rskit\r\rwide\ry") == "1---"
+}
+
+test "it doesn't ask or speak of a move when no event loses its grade" {
+  var screen = Screen.new()
+  expect screen.press("\rwide\r{up}\rwide\r").contains("Paired a001c0 with event 001.")
+  expect screen.press("{up}s\rclose\r").contains("Paired a001c0 with event 002.")
+}
+
 test "u undoes a change, and says which" {
   var screen = Screen.new()
   expect screen.press("\rwide\r\rwide\ryu").contains("Undone: Paired STREET with event 001.")
@@ -139,6 +155,103 @@ test "a removal asks first, takes its pairings with it and can be undone" {
   expect pairings_after("s\rfdy") == "----"
   expect pairings_after("s\rf\tdy") == "0--"
   expect pairings_after("s\rfdy\tdyuu") == "00--"
+}
+
+fn Screen.after(steps: [Step]) -> Screen {
+  Screen { ..Screen.new(), app: App.new(board_after(steps)) }
+}
+
+// A removal reorders the board's maps, so a row could show one thing while a key acts on another.
+test "each grade's row shows its pairing, and d removes that grade" (steps: List<Step>) {
+  board = board_after(steps)
+  for row, id in board.grade_order {
+    grade = board.grades.at(id)
+    mark = grade.shared_scene.map(scene => " scene {scene}") else ""
+    events = board.event_order
+      .filter(event => board.grade_of(event) == id)
+      .map(event => board.events.at(event))
+    paired_with = match events {
+      [] => "unmatched"
+      [only] => "{only.number} {only.reel} {only.clip}"
+      else => "{events.size} events"
+    }
+
+    var screen = Screen.after(steps)
+    _ = screen.press(down.repeat(row))
+    expect screen.selection() == "{grade.correction.identifier}{mark} {paired_with}"
+    _ = screen.press("dy")
+    expect screen.app.board().removed_grades == board.removed_grades + [grade]
+  }
+}
+
+test "each event's row shows its grade, and d removes that event" (steps: List<Step>) {
+  board = board_after(steps)
+  for row, id in board.event_order {
+    event = board.events.at(id)
+    scene = event.scene.map(name => " {name}") else ""
+    grade = board.grade_of(id).map(found => copy board.grades.at(found).correction.identifier)
+      else "unmatched"
+
+    var screen = Screen.after(steps)
+    _ = screen.press("\t" + down.repeat(row))
+    expect screen.selection() == "{event.number} {event.reel} {event.clip}{scene} {grade}"
+    _ = screen.press("dy")
+    expect screen.app.board().removed_events == board.removed_events + [event]
+  }
+}
+
+test "the counts leave out what's paired or removed" {
+  var screen =
+    Screen.after([:share(0, :kitchen), :fill_scene(0), :remove_grade(1), :remove_event(3)])
+  text = screen.press("")
+  expect text.contains("Grades: 1 of 2 unmatched") and text.contains("Events: 1 of 3 unmatched")
+}
+
+test "the picker can reach the end of a long cut" {
+  events = List.filled_by(300, at => sample_event(at, "A001", "Kitchen", none))
+  var screen = Screen { ..Screen.new(), app: App.new(Board.new(sample_corrections(), events)) }
+  expect screen.press("\r{page_down.repeat(30)}\r").contains("Paired a001c0 with event 299.")
+}
+
+// Enter and y are frequent so that most runs of keys get something done.
+const commands: List<Text> = [
+  "\r",
+  "\r",
+  "\r",
+  "y",
+  "y",
+  "n",
+  "s",
+  "f",
+  "x",
+  "d",
+  "\t",
+  up,
+  down,
+  down,
+  escape,
+]
+
+test "a key changes only the selected row's pairings, and only y replaces or removes" (seed: Int) {
+  var screen = Screen.new(), rng = random.new(seed)
+  _ = screen.frame()
+  for _ in 0..40 {
+    (app, key) = (copy screen.app, commands[rng.below(commands.size)])
+    _ = screen.press(key)
+    (before, after) = (app.board(), screen.app.board())
+    is_confirmed = key == "y" and app.question is not none
+    expect is_confirmed
+      or (after.grade_order, after.event_order) == (before.grade_order, before.event_order)
+    for event in before.event_order {
+      (was, now) = (before.grade_of(event), after.grade_of(event))
+      if was == now { continue }
+      expect is_confirmed or was is none or now is none
+      expect match app.tab {
+        :grades => now == app.selected_grade() or was == app.selected_grade()
+        :events => event == app.selected_event() and now is none
+      }
+    }
+  }
 }
 
 test "the screen still works with everything removed" {
