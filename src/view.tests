@@ -161,8 +161,8 @@ fn Screen.after(steps: [Step]) -> Screen {
   Screen { ..Screen.new(), app: App.new(board_after(steps)) }
 }
 
-// A removal reorders the board's maps, so a row could show one thing while a key acts on another.
-test "each grade's row shows its pairing, and d removes that grade" (steps: List<Step>) {
+// Each grade's row has to show its pairing, and d has to remove that grade.
+fn expect_grade_rows(steps: [Step]) {
   board = board_after(steps)
   for row, id in board.grade_order {
     grade = board.grades.at(id)
@@ -184,7 +184,8 @@ test "each grade's row shows its pairing, and d removes that grade" (steps: List
   }
 }
 
-test "each event's row shows its grade, and d removes that event" (steps: List<Step>) {
+// Each event's row has to show its grade, and d has to remove that event.
+fn expect_event_rows(steps: [Step]) {
   board = board_after(steps)
   for row, id in board.event_order {
     event = board.events.at(id)
@@ -198,6 +199,23 @@ test "each event's row shows its grade, and d removes that event" (steps: List<S
     _ = screen.press("dy")
     expect screen.app.board().removed_events == board.removed_events + [event]
   }
+}
+
+test "a row shows what a key would act on" (steps: List<Step>) {
+  expect_grade_rows(steps)
+  expect_event_rows(steps)
+}
+
+test "rows stay right after a removal has reordered the board's maps" {
+  steps: List<Step> = [
+    :remove_grade(0),
+    :remove_event(0),
+    :pair(1, 1),
+    :share(2, :street),
+    :pair(2, 2),
+  ]
+  expect_grade_rows(steps)
+  expect_event_rows(steps)
 }
 
 test "the counts leave out what's paired or removed" {
