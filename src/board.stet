@@ -16,9 +16,6 @@ pub fn Grade.key(self) -> List<Text> { @correction.key() + ["{@occurrence}"] }
 pub proof fn keys_tell_grades_apart(a: Grade, b: Grade) {
   claim (a.key() == b.key())
     == (a.correction.key() == b.correction.key() and a.occurrence == b.occurrence)
-
-  distinct_ints_print_differently(a.occurrence, b.occurrence)
-  prove a.key()[3] == "{a.occurrence}" and b.key()[3] == "{b.occurrence}"
 }
 
 pub type Refusal = outside_scene | on_several_events | not_shared

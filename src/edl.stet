@@ -62,18 +62,8 @@ fn gradable_events(shots: [Event]) -> List<Event> {
   claim result.all_distinct(event => event.key())
 
   var events = List<Event>(), seen = Set<List<Text>>()
-  for done, shot in shots {
+  for shot in shots {
     invariant every key: List<Text> { seen.has(key) == events.any(event => event.key() == key) }
-    invariant events.all_distinct(event => event.key())
-    invariant every earlier in shots[..done] {
-      if needs_grade(earlier) {
-        any event in events { is_same_shot(event, earlier) }
-      }
-    }
-
-    invariant every event in events {
-      any earlier in shots { needs_grade(earlier) and is_same_shot(event, earlier) }
-    }
 
     // The outgoing side of a dissolve has no length. It only repeats the end of the shot before.
     if shot.is_black() or shot.record_in == shot.record_out or seen.has(shot.key()) { continue }

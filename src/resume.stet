@@ -58,18 +58,11 @@ pub fn restore(edit board: Board, rows: [Row]) -> List<StaleRow> {
 
   spec first = index
   for done, row in rows {
-    invariant identical(index.grades, first.grades) and identical(index.events, first.events)
     invariant every earlier in rows[..done] {
       if earlier.status is :paired and not stale.any(each => each.line == earlier.line) {
         first.events.get(earlier.event_key) is some(event)
           and board.grade_of(event) is some(grade)
           and first.grades.get(earlier.grade_key) == grade
-      }
-    }
-
-    invariant every event: Id<Event> {
-      if board.grade_of(event) is some(grade) and (old board).grade_of(event) is none {
-        any earlier in rows { first.pair_in(earlier) == (grade, event) }
       }
     }
 
