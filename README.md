@@ -27,12 +27,34 @@ The `--out` file is a CSV with a row for each pair, then each unmatched grade an
 Run the same command again to carry on. If the inputs have changed so that a saved pairing no longer fits, the program names its line and stops. Add `--drop-stale` to go on without those lines.
 
 ## What's proved
-These hold for the pairings in memory, whatever is pressed and whatever a resumed file says:
+**Pairing.** These hold for the pairings in memory, whatever is pressed and whatever a resumed file says:
 - A grade is attached to at most one event unless it's shared, and a shared grade only to events in its scene.
 - An event has at most one grade.
 - A removed grade or event leaves no pairing behind.
 - Pairing attaches the chosen grade to the chosen event, and is refused only outside a shared grade's scene. It ends only that event's earlier pairing and, if the grade isn't shared, the grade's.
 - Unpairing and removing end only the pairings of their own grade or event. Sharing changes no pairing, and filling a scene grades exactly its ungraded events.
-- The three lists that the CSV is written from hold exactly the pairs, the grades with no event and the events with no grade.
+- Choosing an event in the picker doesn't by itself take it from another grade.
 
-The rest is only tested: reading the EDL and CDL files, finding scenes, the order of the ranking and its highlights, the screen and its keys, undo, and writing, saving and resuming the CSV. The tests include failing disks, two runs on one file and a cut of 20,000 events.
+Which row a key acts on, the questions that it asks, and what undo goes back to are only tested.
+
+**Nothing goes missing.**
+- Of the shots found in the EDL, only black, those with no length and repeats are left out. A repeat has the same number, names and four timecodes.
+- The pairing starts with every grade and event that the readers pass on, in order, and with nothing paired, shared or removed. No change alters their names or values, and each one that's removed is recorded.
+- The three lists that the CSV is written from hold exactly the pairs, the grades with no event and the events with no grade, each once.
+
+The rest of reading is only tested: parsing the files, passing on all that they hold, skipping one that's named twice, recognizing black and sound, and finding scenes. So is writing the lists as CSV.
+
+**The picker.** With nothing typed, the ranking has every event that the grade may go on, and otherwise every one of those that matches. Each is there once. A higher score comes first, and in a tie an event with no grade does. Which names match, their scores, the order of any other tie, the highlights and the screen are only tested.
+
+**Saving and resuming.**
+- Resuming puts each saved pairing back or reports its line as stale, and makes no pairing up. Without `--drop-stale`, a stale line refuses the resume.
+- A save asks to replace the file only if it's missing, is empty, or still holds what this run read or wrote. Nothing else in the program writes a file.
+- A run that ends without an error has saved once more after its screen closed.
+
+These would also hold if every line or save were refused, so it's only tested that good ones go through. So are reading the CSV, putting back shares and removals, and when and what the program autosaves. Comparing and replacing the file is left to Stet's library, which can miss another program's write at that same instant.
+
+## What's checked as it runs
+The program can write only the `--out` file, by the limits in package.stet. Pairing, sharing and removing check that their grade or event is still there. If a bug breaks that, the key is undone and an error is shown.
+
+## The tests
+They compare pairing and undo with a plain model, and try generated cuts, grade files, reports and keys. They also include failing disks, power cuts, two runs on one file and a cut of 20,000 events. All of their inputs were written for them, and none is a real tool's export.
