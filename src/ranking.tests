@@ -23,6 +23,23 @@ test "a run of letters beats scattered ones" {
   expect ranked(board, 0, "003") == "2 1"
 }
 
+// Returns a board with these reels and clips, and one grade.
+fn board_of(identifier: Str, names: [(Text, Text)]) -> Board {
+  var events = List<Event>()
+  for at, (reel, clip) in names { events.push(sample_event(at + 1, reel, clip, none)) }
+  Board.new([Correction { identifier, file: "x.cc" }], events)
+}
+
+test "a slate finds its own shot before one that only has its digits" {
+  board = board_of("12-3", [("A020C001", "123-1"), ("A004C003", "12-3")])
+  expect ranked(board, 0, each("", "12-3", "12_3")) == "2 1"
+}
+
+test "a slash in a clip's name doesn't count against its reel" {
+  board = board_of("a001c003", [("A001C004", "7-3"), ("A001C003", "7/2")])
+  expect ranked(board, 0, each("", "a001c003", "001c003")) == "2 1"
+}
+
 test "with nothing typed, every event is listed, and those like the identifier lead" {
   expect ranked(sample_board(), 1, each("", " ")) == "3 1 2 4"
   expect ranked(sample_board(), 2, "") == "1 2 3 4"
