@@ -1,10 +1,11 @@
+import random
 import ./cdl { Correction }
 import ./samples { sample_board, sample_corrections, sample_event }
 
 // Returns the numbers of the ranked events, as in "2 1".
 fn ranked(board: Board, grade: Size, typed: Str) -> Text {
   rank(board, board.grade_order[grade], typed)
-    .map(event => board.events.at(event).number.trim_chars("0"))
+    .map(event => board.events.at(event).number.trim_prefix("0").trim_prefix("0"))
     .join(" ")
 }
 
@@ -99,6 +100,40 @@ test "an event is listed just when it has the typed letters" (
     expect listed.has(board.event_order[at])
       == has_fragments(event.reel + event.clip, spelled(typed))
   }
+}
+
+const marks: List<Text> = ["_", "-", ".", "/", "\\", ":", "~"]
+
+// Returns the reels and slates of a cut. They have few digits, so that many are nearly alike.
+fn similar_names(edit rng: random.Rng, mark: Str) -> List<(Text, Text)> {
+  numbers: List<Text> = ["1", "2", "12", "21", "121"]
+  List.filled_by(
+    30,
+    _ => (
+      "A00{1 + rng.below(2)}C0{numbers[rng.below(5)]}",
+      "{numbers[rng.below(5)]}{mark}{numbers[rng.below(5)]}",
+    ),
+  )
+}
+
+test "the events that have just the wanted reel or clip come first" (seed: Int) {
+  var rng = random.new(seed)
+  names = similar_names(edit rng, marks[rng.below(marks.size)])
+  (reel, clip) = names[rng.below(names.size)]
+  name = each(reel, clip)
+  mangled = name.lower_ascii().split_in(punctuation).list().join(marks[rng.below(marks.size)])
+  board = board_of(mangled, names)
+  is_exact = rank(board, board.grade_order[0], each("", mangled))
+    .map(id => board.events.at(id).reel == name or board.events.at(id).clip == name)
+  expect is_exact[0] and is_exact.reversed().is_sorted()
+}
+
+test "the kind of punctuation in a name never changes its rank" (seed: Int) {
+  var rng = random.new(seed)
+  names = similar_names(edit rng, "-")
+  mixed = names.map(((reel, clip)) => (reel, clip.replace("-", marks[rng.below(marks.size)])))
+  typed = each("1", "12", "1-2", "c01", "a0012")
+  expect ranked(board_of("x", mixed), 0, typed) == ranked(board_of("x", names), 0, typed)
 }
 
 test "each kind of punctuation is ignored" {
