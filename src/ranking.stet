@@ -1,5 +1,6 @@
 // Ranks events against what the editor has typed, or against a grade's identifier.
 import idmap { Id }
+import text_search
 import unicode
 import extra/fuzzy
 import ./board { Board, Grade }
@@ -57,11 +58,35 @@ pub fn rank(board: Board, grade: Id<Grade>, typed: Str) -> List<Id<Event>> {
   scored.map(((event, _)) => event)
 }
 
-// An event and its score, which is none if it doesn't match.
-type Scored = (Id<Event>, Int?)
+// What's wanted. `letters` decides which events match, and `fragments` are each written `as_words`.
+type Query { letters: fuzzy.Query, fragments: List<Text> }
 
-fn with_score(board: Board, query: fuzzy.Query, event: Id<Event>) -> Scored {
-  (event, query.score(searched_text(board.events.at(event))))
+// How well the words fit, and then how well the letters do. Higher is better.
+type Score = (Int, Int)
+
+// An event and its score, which is none if it doesn't match.
+type Scored = (Id<Event>, Score?)
+
+fn with_score(board: Board, query: Query, event: Id<Event>) -> Scored {
+  (event, score_of(query, searched_text(board.events.at(event))))
+}
+
+// By their letters alone, 123-1 would fit "12-3" better than 12-3 does.
+fn score_of(query: Query, name: Str) -> Score? {
+  letter_score = try query.letters.score(name)
+  words = "{as_words(name)} "
+  word_score = query.fragments.sum(fragment => {
+    if words.contains("{fragment} ") { 2 } else if words.contains(fragment) { 1 } else { 0 }
+  })
+
+  (word_score, letter_score)
+}
+
+// Puts a space before each word, so that "12A-3" becomes " 12a 3".
+fn as_words(text: Str) -> Text {
+  var words = ""
+  for word in replace_punctuation(text_search.fold(text), " ").words() { words.add(" {word}") }
+  words
 }
 
 fn sort_best_first(board: Board, edit scored: List<Scored>) {
@@ -72,7 +97,8 @@ fn sort_best_first(board: Board, edit scored: List<Scored>) {
 
   // A truncated name ties with its neighbors, and then an event that needs a grade is likelier.
   scored.sort_by(((event, score)) => {
-    (score is none, -(score else 0), board.grade_of(event) is not none)
+    (word_score, letter_score) = score else (0, 0)
+    (score is none, -word_score, -letter_score, board.grade_of(event) is not none)
   })
 }
 
@@ -85,7 +111,7 @@ spec fn may_precede(board: Board, first: Scored, second: Scored) -> Bool {
 }
 
 pub fn highlights(grade: Grade, typed: Str, event: Event) -> Highlights {
-  offsets = query_for(grade, typed).match_offsets(searched_text(event))
+  offsets = query_for(grade, typed).letters.match_offsets(searched_text(event))
   clip_start = event.reel.size + 1
   Highlights {
     reel: offsets.filter(at => at < event.reel.size),
@@ -93,13 +119,21 @@ pub fn highlights(grade: Grade, typed: Str, event: Event) -> Highlights {
   }
 }
 
-// Tools often join the reel and the clip into one identifier, in this order.
-fn searched_text(event: Event) -> Text { "{event.reel} {event.clip}" }
+// Tools often join the reel and the clip into one identifier, in this order. All punctuation is
+// made alike, since `fuzzy` would take a name with a slash for a path, and favor its end.
+fn searched_text(event: Event) -> Text { replace_punctuation("{event.reel} {event.clip}", "_") }
 
 // Tools change case and punctuation, so neither has to match. A capital would make case count.
-fn query_for(grade: Grade, typed: Str) -> fuzzy.Query {
+fn query_for(grade: Grade, typed: Str) -> Query {
   wanted = if typed.is_blank() { grade.correction.identifier[..] } else { typed }
-  fuzzy.query(unicode.lower(wanted).split_in(punctuation).list().join(""))
+  Query {
+    letters: fuzzy.query(replace_punctuation(unicode.lower(wanted), "")),
+    fragments: wanted.words().map(fragment => as_words(fragment)),
+  }
+}
+
+fn replace_punctuation(text: Str, replacement: Str) -> Text {
+  text.split_in(punctuation).list().join(replacement)
 }
 
 const punctuation = ascii_set("_-./\\:~")

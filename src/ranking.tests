@@ -36,6 +36,16 @@ test "a slate finds its own shot before one that only has its digits" {
   expect ranked(board, 0, each("", "12-3", "12_3")) == "2 1"
 }
 
+test "whole words come first, then the start of a word, and then any other match" {
+  board = board_of("x", [("A", "123-1"), ("A", "12-31"), ("A", "12_3")])
+  expect ranked(board, 0, "12-3") == "3 2 1"
+}
+
+test "a name that's cut short finds the shot that starts with it" {
+  board = board_of("12-3_Kitc", [("A1", "123-1 Kitchen"), ("A1", "12-3 Kitchen")])
+  expect ranked(board, 0, "") == "2 1"
+}
+
 test "a slash in a clip's name doesn't count against its reel" {
   board = board_of("a001c003", [("A001C004", "7-3"), ("A001C003", "7/2")])
   expect ranked(board, 0, each("", "a001c003", "001c003")) == "2 1"
