@@ -42,6 +42,27 @@ test "a dissolve or a wipe is one event, named after the incoming clip" {
   ]) == ["002|B002|incoming|-"]
 }
 
+test "the incoming clip doesn't get the outgoing clip's scene" {
+  expect summary([
+    "002 A001 V C {no_length}",
+    "002 B002 V D 030 {times}",
+    "* FROM CLIP NAME: 12-1",
+    "* SCENE: 12",
+    "* TO CLIP NAME: 14-1",
+  ]) == ["002|B002|14-1|14"]
+}
+
+test "a crossfade in the sound doesn't rename the picture" {
+  expect summary([
+    "001 A001 V C {times}",
+    "* FROM CLIP NAME: 12-1",
+    "001 S001 A C {no_length}",
+    "001 S002 A D 030 {times}",
+    "* FROM CLIP NAME: 12-1.wav",
+    "* TO CLIP NAME: 14-1.wav",
+  ]) == ["001|A001|12-1|12"]
+}
+
 test "black is left out, and doesn't take or give a name" {
   expect summary([
     "001 BL V C {no_length}",
