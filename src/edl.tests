@@ -177,6 +177,43 @@ test "every shot of a cut is read, in order, with its own name and scene" (entri
   expect summary(lines.map(line => line[..])) == expected
 }
 
+type Picture = cut | dissolve | dissolve_from_shot
+type Sound = silent | cut_beside | fade_beside | cut_below | fade_below
+data Layout { picture: Picture, sound: Sound, has_scenes: (Bool, Bool) }
+
+test "each clip's comments go to that clip, whatever else has its number" (layouts: List<Layout>) {
+  var lines: List<Text> = ["0 FIRST V C {times}"], expected: List<Text> = ["0|FIRST||-"]
+  for index, layout in layouts {
+    n = index + 1
+    is_cut = layout.picture is :cut
+    has_length = layout.picture is not :dissolve
+    lines.push("{n} A V C {if has_length { times } else { no_length }}")
+    if not is_cut { lines.push("{n} B V D 030 {times}") }
+
+    has_fade = layout.sound is :fade_beside | :fade_below
+    var sound: List<Text> = ["{n} S A C {times}"]
+    if has_fade { sound.push("{n} T A D 030 {times}") }
+    if layout.sound is :cut_beside | :fade_beside { lines.extend(sound) }
+
+    lines.push("* FROM CLIP NAME: a")
+    if layout.has_scenes.0 { lines.push("* SCENE: 1") }
+    if has_length {
+      expected.push("{n}|A|a|{if layout.has_scenes.0 { "1" } else { "-" }}")
+    }
+
+    if not is_cut {
+      lines.push("* TO CLIP NAME: b")
+      if layout.has_scenes.1 { lines.push("* SCENE: 2") }
+      expected.push("{n}|B|b|{if layout.has_scenes.1 { "2" } else { "-" }}")
+    }
+
+    if layout.sound is :cut_below | :fade_below { lines.append(sound + ["* FROM CLIP NAME: s"]) }
+    if layout.sound is :fade_below or (has_fade and is_cut) { lines.push("* TO CLIP NAME: t") }
+  }
+
+  expect summary(lines.map(line => line[..])) == expected
+}
+
 test "a slate gives its scene" {
   expect slate_scene(each("12-3", "12A-3", "12aa/03", "SC012_TK3", "sc_12B_t3.mov")) == "12"
 }
