@@ -29,19 +29,18 @@ pub fn read_events(text: Str) -> List<Event> {
   // Saved work is found by an event's key, so two with the same one could swap pairings.
   claim if succeeds { result.all_distinct(event => event.key()) }
 
-  // A dissolve or a wipe has two lines with one number, and its comments come after both.
-  var shots = List<Event>(), same_number = List<Event>()
+  var shots = List<Event>(), group = Group {}
   for index, line in text.replace("\r\n", "\n").replace("\r", "\n").lines() {
     if line.trim().strip_prefix("*") is some(comment) {
-      apply_comment(edit same_number, comment)
+      if parse_comment(comment) is some(parsed) { group.comments.push(parsed) }
     } else if line.trim().get(0) is some('0'..='9') {
-      (event, has_picture) = parse_event(line) else fail ReadError.bad_event(index + 1)
-      if same_number.last()?.number != event.number { shots.append(replace(edit same_number, [])) }
-      if has_picture { same_number.push(event) }
+      parsed = parse_event(line) else fail ReadError.bad_event(index + 1)
+      if group.shots.last()?.number != parsed.event.number { shots.append(group.finish()) }
+      group.add(parsed)
     }
   }
 
-  shots.append(same_number)
+  shots.append(group.finish())
   events = gradable_events(shots)
   if events.is_empty() { fail ReadError.no_events }
   events
@@ -92,8 +91,9 @@ pub proof fn keys_tell_events_apart(a: Event, b: Event) {
 
 fn Event.is_black(self) -> Bool { @reel.upper_ascii() is "BL" | "BLK" | "BLACK" }
 
-// Returns the line's event, and whether it has picture.
-fn parse_event(line: Str) -> (Event, Bool)? {
+type EventLine { event: Event, has_picture: Bool, is_cut: Bool }
+
+fn parse_event(line: Str) -> EventLine? {
   words = line.words().list()
   if words.size < 8 { return none }
   times = words[words.size - 4..]
@@ -111,7 +111,11 @@ fn parse_event(line: Str) -> (Event, Bool)? {
     record_out: times[3],
   }
 
-  (event, try track_has_picture(track))
+  EventLine {
+    event,
+    has_picture: try track_has_picture(track),
+    is_cut: words[transition_at] == "C",
+  }
 }
 
 // Returns none if the word isn't a track, such as V, B (both), A2 or AA/V.
@@ -137,25 +141,73 @@ fn is_number(word: Str) -> Bool {
   not word.is_empty() and word.bytes.all(byte => byte.is_digit())
 }
 
-// `shots` are the picture lines of the event that the comment follows.
-fn apply_comment(edit shots: List<Event>, comment: Str) {
-  (label, some(rest)) = comment.cut(':') else return
-  value = rest.trim()
-  if shots.is_empty() or value.is_empty() { return }
+type Label = from_clip | to_clip | scene
+type Comment { label: Label, value: Text }
 
-  last = shots.size - 1
-  match label.trim().upper_ascii() {
-    "FROM CLIP NAME" => if shots.find_where(shot => shot.clip.is_empty() and not shot.is_black())
-        is some(at) {
-      shots[at].clip = value
+fn parse_comment(comment: Str) -> Comment? {
+  (name, some(value)) = comment.cut(':') else return none
+  label: Label = match name.trim().upper_ascii() {
+    "FROM CLIP NAME" => :from_clip
+    "TO CLIP NAME" => :to_clip
+    "SCENE" => :scene
+    else => return none
+  }
+
+  Comment { label, value: value.trim() }
+}
+
+// The lines that have one number. A dissolve or a wipe has two, and its comments come after both.
+type Group {
+  // The lines that have picture.
+  shots: List<Event> = [],
+  // The comments since the latest line.
+  comments: List<Comment> = [],
+  // Whether the lines just above those comments have a transition in the picture.
+  has_transition: Bool = false,
+}
+
+fn Group.add(edit self, line: EventLine) {
+  if not @comments.is_empty() { @apply_comments() }
+  if not line.has_picture { return }
+  @shots.push(line.event)
+  if not line.is_cut { @has_transition = true }
+}
+
+// Returns the shots with their names and scenes, and leaves the group empty.
+fn Group.finish(edit self) -> List<Event> {
+  @apply_comments()
+  replace(edit @shots, [])
+}
+
+fn Group.apply_comments(edit self) {
+  comments = replace(edit @comments, [])
+  has_transition = replace(edit @has_transition, false)
+  last = Size.of(@shots.size - 1) else return
+
+  // A scene between the two names is the outgoing clip's.
+  from_at = comments.find_where(comment => comment.label is :from_clip) else comments.size
+  to_at = comments.find_where(comment => comment.label is :to_clip) else 0
+  for position, comment in comments {
+    if comment.value.is_empty() { continue }
+    match comment.label {
+      :from_clip => if @shots.find_where(shot => shot.clip.is_empty() and not shot.is_black())
+          is some(at) {
+        @shots[at].clip = comment.value
+      }
+
+      // With no transition in the picture, a second name belongs to a crossfade in the sound.
+      :to_clip => if has_transition or @shots[last].clip.is_empty() {
+        @shots[last].clip = comment.value
+      }
+      :scene => {
+        outgoing = if from_at < position < to_at { find_last_shot(@shots[..last]) } else { none }
+        if (outgoing else find_last_shot(@shots)) is some(at) { @shots[at].scene = comment.value }
+      }
     }
-    "TO CLIP NAME" => shots[last].clip = value
-    "SCENE" => if shots.find_last_where(shot => not shot.is_black()) is some(at) {
-      shots[at].scene = value
-    }
-    else => {}
   }
 }
+
+fn find_last_shot(shots: [Event]) -> Size? { shots.find_last_where(shot => not shot.is_black()) }
 
 // Returns the scene of a clip that's named after its slate, as 12 is for "12A-3" or "SC012_TK3".
 // The sizes are kept short so that a camera's name or a date isn't taken for a slate.
