@@ -96,6 +96,15 @@ test "an event that's listed twice counts once, but a number may be used again" 
   expect summary(["1 A V C {times}", "1 A V C {times}", "1 B V C {times}"]) == ["1|A||-", "1|B||-"]
 }
 
+test "a line that's repeated above its name counts once" {
+  expect summary(["1 A V C {times}", "1 A V C {times}", "* FROM CLIP NAME: 12-1"])
+    == ["1|A|12-1|12"]
+}
+
+test "a scene under the repeat of an event isn't lost" {
+  expect summary(["1 A V C {times}", "1 A V C {times}", "* SCENE: 4"]) == ["1|A||4"]
+}
+
 test "lines that differ in any one way are two events" {
   line = "1 A V C {times}"
   other = each(
