@@ -60,6 +60,13 @@ fn gradable_events(shots: [Event]) -> List<Event> {
 
   claim result.all_distinct(event => event.key())
 
+  // A scene that's given for a shot is kept, unless a repeat of that shot gives another.
+  claim every event in result {
+    if any shot in shots { is_same_shot(event, shot) and shot.scene is not none } {
+      event.scene is not none and shots.has(event)
+    }
+  }
+
   var events = List<Event>(), seen = Set<List<Text>>()
   for shot in shots {
     invariant every key: List<Text> { seen.has(key) == events.any(event => event.key() == key) }

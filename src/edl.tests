@@ -190,7 +190,8 @@ type Picture = cut | dissolve | dissolve_from_shot
 type Sound = silent | cut_beside | fade_beside | cut_below | fade_below
 data Layout { picture: Picture, sound: Sound, has_scenes: (Bool, Bool) }
 
-test "each clip's comments go to that clip, whatever else has its number" (layouts: List<Layout>) {
+// Returns an edit list's lines, and the summary that they should give.
+fn laid_out(layouts: [Layout]) -> (List<Text>, List<Text>) {
   var lines: List<Text> = ["0 FIRST V C {times}"], expected: List<Text> = ["0|FIRST||-"]
   for index, layout in layouts {
     n = index + 1
@@ -220,7 +221,21 @@ test "each clip's comments go to that clip, whatever else has its number" (layou
     if layout.sound is :fade_below or (has_fade and is_cut) { lines.push("* TO CLIP NAME: t") }
   }
 
+  (lines, expected)
+}
+
+test "each clip's comments go to that clip, whatever else has its number" (layouts: List<Layout>) {
+  (lines, expected) = laid_out(layouts)
   expect summary(lines.map(line => line[..])) == expected
+}
+
+test "repeating any event's line changes nothing" (layouts: List<Layout>) {
+  (lines, expected) = laid_out(layouts.first_items(4))
+  for at, line in lines {
+    if line.starts_with("*") { continue }
+    repeated = lines[..at] + [line] + lines[at..]
+    expect summary(repeated.map(each_line => each_line[..])) == expected
+  }
 }
 
 test "a slate gives its scene" {
