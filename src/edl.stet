@@ -67,6 +67,7 @@ fn gradable_events(shots: [Event]) -> List<Event> {
     }
   }
 
+  scenes = given_scenes(shots)
   var events = List<Event>(), seen = Set<List<Text>>()
   for shot in shots {
     invariant every key: List<Text> { seen.has(key) == events.any(event => event.key() == key) }
@@ -74,10 +75,25 @@ fn gradable_events(shots: [Event]) -> List<Event> {
     // The outgoing side of a dissolve has no length. It only repeats the end of the shot before.
     if shot.is_black() or shot.record_in == shot.record_out or seen.has(shot.key()) { continue }
     seen.add(shot.key())
-    events.push(Event { ..shot, scene: shot.scene else slate_scene(shot.clip) })
+    events.push(Event { ..shot, scene: scenes.get(shot.key()) else slate_scene(shot.clip) })
   }
 
   events
+}
+
+// Returns the first scene that's given for each shot, by its key.
+fn given_scenes(shots: [Event]) -> Map<List<Text>, Text> {
+  claim every shot in shots { shot.scene is none or result.has(shot.key()) }
+  claim every key, scene in result {
+    any shot in shots { shot.key() == key and shot.scene == scene }
+  }
+
+  var scenes = Map<List<Text>, Text>()
+  for shot in shots {
+    if shot.scene is some(scene) and not scenes.has(shot.key()) { scenes[shot.key()] = scene }
+  }
+
+  scenes
 }
 
 spec fn needs_grade(shot: Event) -> Bool {
@@ -98,7 +114,7 @@ pub proof fn keys_tell_events_apart(a: Event, b: Event) {
 
 fn Event.is_black(self) -> Bool { @reel.upper_ascii() is "BL" | "BLK" | "BLACK" }
 
-type EventLine { event: Event, has_picture: Bool, is_cut: Bool }
+type EventLine { event: Event, has_picture: Bool, transition: Text }
 
 fn parse_event(line: Str) -> EventLine? {
   words = line.words().list()
@@ -121,7 +137,7 @@ fn parse_event(line: Str) -> EventLine? {
   EventLine {
     event,
     has_picture: try track_has_picture(track),
-    is_cut: words[transition_at] == "C",
+    transition: words[transition_at..words.size - 4].join(" "),
   }
 }
 
@@ -169,15 +185,19 @@ type Group {
   shots: List<Event> = [],
   // The comments since the latest line.
   comments: List<Comment> = [],
-  // Whether the lines just above those comments have a transition in the picture.
-  has_transition: Bool = false,
+  // The lines with picture that are just above those comments, and any repeats among them.
+  lines: List<EventLine> = [],
+  repeats: List<Event> = [],
 }
 
 fn Group.add(edit self, line: EventLine) {
   if not @comments.is_empty() { @apply_comments() }
-  if not line.has_picture { return }
-  @shots.push(line.event)
-  if not line.is_cut { @has_transition = true }
+  if @lines.last() == line {
+    @repeats.push(line.event)
+  } else if line.has_picture {
+    @shots.push(line.event)
+    @lines.push(line)
+  }
 }
 
 // Returns the shots with their names and scenes, and leaves the group empty.
@@ -188,7 +208,8 @@ fn Group.finish(edit self) -> List<Event> {
 
 fn Group.apply_comments(edit self) {
   comments = replace(edit @comments, [])
-  has_transition = replace(edit @has_transition, false)
+  has_transition = replace(edit @lines, []).any(line => line.transition != "C")
+  var repeats = replace(edit @repeats, [])
   last = Size.of(@shots.size - 1) else return
 
   // A scene between the two names is the outgoing clip's.
@@ -200,6 +221,9 @@ fn Group.apply_comments(edit self) {
       :from_clip => if @shots.find_where(shot => shot.clip.is_empty() and not shot.is_black())
           is some(at) {
         @shots[at].clip = comment.value
+      } else if repeats.pop() is some(repeat) {
+        // A repeat with a name of its own may be another shot.
+        @shots.push(Event { ..repeat, clip: comment.value })
       }
 
       // With no transition in the picture, a second name belongs to a crossfade in the sound.

@@ -105,6 +105,24 @@ test "a scene under the repeat of an event isn't lost" {
   expect summary(["1 A V C {times}", "1 A V C {times}", "* SCENE: 4"]) == ["1|A||4"]
 }
 
+test "a repeat with its own name, or a key over a background that's like it, is another event" {
+  line = "1 A V C {times}"
+  expect summary([line, line, "* FROM CLIP NAME: a", "* FROM CLIP NAME: b"])
+    == ["1|A|a|-", "1|A|b|-"]
+  expect summary([line, line, "* FROM CLIP NAME: a", "* FROM CLIP NAME: a"]) == ["1|A|a|-"]
+  expect summary(["1 A V K B {times}", "1 A V K 000 {times}", "* FROM CLIP NAME: a"])
+    == ["1|A|a|-", "1|A||-"]
+}
+
+test "of the scenes that are given for an event and its repeats, the first is kept" {
+  lines = [1, 2, 3].flat_map(n => [
+    "1 A V C {times}",
+    "* FROM CLIP NAME: 9-1",
+    if n > 1 { "* SCENE: {n}" } else { "" },
+  ])
+  expect summary(lines.map(line => line[..])) == ["1|A|9-1|2"]
+}
+
 test "lines that differ in any one way are two events" {
   line = "1 A V C {times}"
   other = each(
