@@ -167,6 +167,12 @@ test "a byte-order mark doesn't hide the first event" {
   expect summary(["\u{feff}1 A V C {times}", "2 B V C {times}"]) == ["1|A||-", "2|B||-"]
 }
 
+test "nothing invisible hides a later event or comment, as where two lists were joined" {
+  blank = each("\u{feff}", "\u{a0}", "\u{3000} ")
+  expect summary(["1 A V C {times}", "{blank}2 B V C {times}", "{blank}* FROM CLIP NAME: b"])
+    == ["1|A||-", "2|B|b|-"]
+}
+
 test "a scene comment comes before the slate" {
   expect summary(["1 A V C {times}", "* FROM CLIP NAME: 12A-3"]) == ["1|A|12A-3|12"]
   expect summary(["1 A V C {times}", "* SCENE: 9B", "* FROM CLIP NAME: 12A-3"]) == ["1|A|12A-3|9B"]
