@@ -1,4 +1,5 @@
 // Reads the picture events of a CMX 3600 edit list.
+import unicode
 
 // One shot in the cut. Numbers and timecodes are kept as the list has them.
 pub data Event {
@@ -30,10 +31,12 @@ pub fn read_events(text: Str) -> List<Event> {
   claim if succeeds { result.all_distinct(event => event.key()) }
 
   var shots = List<Event>(), group = Group {}
-  for index, line in text.replace("\r\n", "\n").replace("\r", "\n").lines() {
-    if line.trim().strip_prefix("*") is some(comment) {
+  for index, raw_line in text.replace("\r\n", "\n").replace("\r", "\n").lines() {
+    // Lists that have been joined may each start with a byte-order mark.
+    line = unicode.trim(raw_line.trim_prefix("\u{feff}"))
+    if line.strip_prefix("*") is some(comment) {
       if parse_comment(comment) is some(parsed) { group.comments.push(parsed) }
-    } else if line.trim().get(0) is some('0'..='9') {
+    } else if line.get(0) is some('0'..='9') {
       parsed = parse_event(line) else fail ReadError.bad_event(index + 1)
       if group.shots.last()?.number != parsed.event.number { shots.append(group.finish()) }
       group.add(parsed)
