@@ -272,6 +272,8 @@ test "other names give no scene" {
   ) is none
 }
 
+expect slate_scene("07.01.2027 interview") is none
+
 test "a damaged event is refused, with its line" {
   line = each(
     "002 A001 V C 01:00:00:00 01:00:05:00 10:00:00:00",
