@@ -103,6 +103,10 @@ test "a value in the wrong place is refused" {
   ) fails scan.ParseError { message: "<Slope> isn't in a node of a <ColorCorrection>", .. }
 }
 
+test "a value with a misspelled name is refused" {
+  expect identifiers(collection.replace("Slope>", "slope>")) fails scan.ParseError { line: 6, .. }
+}
+
 test "a grade may repeat a value, but not contradict it" {
   same = collection.replace("</SOPNode>", "<Power>1 1 1.2</Power></SOPNode>")
   expect read_corrections(same, "a.ccc") == read_corrections(collection, "a.ccc")
