@@ -107,6 +107,28 @@ test "a value with a misspelled name is refused" {
   expect identifiers(collection.replace("Slope>", "slope>")) fails scan.ParseError { line: 6, .. }
 }
 
+test "however a node or a value is renamed, its numbers are read or the file is refused" {
+  name = each("SOPNode", "SatNode", "Slope", "Offset", "Power", "Saturation")
+  other = each(name.lower_ascii(), name.upper_ascii(), name[..3], "ASC_{name}")
+  damaged = each(
+    collection.replace("{name}>", "{other}>"),
+    collection.replace("{name}>", "{other}>").replace("Node>", "node>"),
+    collection.replace("<{name}>", "").replace("</{name}>", ""),
+  )
+  found = read_corrections(damaged, "a.ccc") catch _ { return }
+  expect found == read_corrections(collection, "a.ccc")
+}
+
+test "a description or another tool's note may hold numbers" {
+  annotated = collection
+    .replace(
+      "<Description>warm</Description>",
+      "<Description>12</Description><InputDescription>709</InputDescription><Note>take 2</Note>",
+    )
+    .replace("</SOPNode>", "</SOPNode><Scene>12</Scene>")
+  expect read_corrections(annotated, "a.ccc") == read_corrections(collection, "a.ccc")
+}
+
 test "a grade may repeat a value, but not contradict it" {
   same = collection.replace("</SOPNode>", "<Power>1 1 1.2</Power></SOPNode>")
   expect read_corrections(same, "a.ccc") == read_corrections(collection, "a.ccc")
