@@ -20,7 +20,7 @@ Reading
 - Sound-only events, black, and lines with no length (the outgoing side of a dissolve) aren't listed or written out. An event that's listed twice, with the same number, names and timecodes, counts once, with the first scene that's given for it. So does a line that's repeated at once, unless it has a clip name of its own.
 - In a dissolve or a wipe, a `* SCENE:` comment between the two clip names is the outgoing clip's. Anywhere else it's the incoming clip's.
 - A clip name that starts with a date, such as `07.01.2027` or `2027-01-07`, gives no scene.
-- A line that starts with a digit and isn't an event stops the program, as does a grade file that's damaged or has no grade. A grade with two different slopes, offsets, powers or saturations is damaged.
+- A line that starts with a digit and isn't an event stops the program, as does a grade file that's damaged or has no grade. A grade with two different slopes, offsets, powers or saturations is damaged. So is one whose SOPNode or SatNode has numbers under another name, such as `<slope>`, unless they're a description.
 - A grade file that's named twice is read once, however its folder is spelled. Files with one name in different folders are all read, and so is a link with a name of its own.
 - A file is read as UTF-8, or else as Latin-1. UTF-16 isn't supported.
 - A grade with no id goes by its MediaRef's file name, or else by its own file's name. A ColorCorrectionRef isn't a grade of its own.

@@ -53,6 +53,9 @@ pub fn read_corrections(document: Str, file: Str) -> List<Correction> {
         "Power" => correction.power = value
         else => correction.saturation = value
       }
+    } else if has_stray_numbers(found, element) {
+      message = "<{element.name}> has numbers, but isn't <Slope>, <Offset>, <Power> or <Saturation>"
+      fail scan.new(document).error_at(element.offset, message)
     }
   }
 
@@ -78,6 +81,17 @@ fn numbers(document: Str, element: Element, count: Size) -> Text {
 
   words.join(" ")
 }
+
+// True if the element holds only numbers, and is where a value belongs.
+fn has_stray_numbers(found: [Element], element: Element) -> Bool {
+  is_in_node = is_node(element) or (element.parent is some(parent) and is_node(found[parent]))
+  is_in_node
+    and not element.name.ends_with("Description")
+    and not element.text.is_blank()
+    and element.text.words().all(word => word.to_float() is not none)
+}
+
+fn is_node(element: Element) -> Bool { element.name.lower_ascii() is "sopnode" | "satnode" }
 
 fn misplaced(document: Str, element: Element) -> scan.ParseError {
   message = "<{element.name}> isn't in a node of a <ColorCorrection>"
