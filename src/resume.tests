@@ -187,3 +187,12 @@ test "a grade stays shared when all of its events have been recut" {
   expect restore(edit board, read_report(saved_work())).map(row => row.line) == [2, 3, 4]
   expect board.grades.values.map(grade => grade.shared_scene else "-") == ["12", "-", "-"]
 }
+
+test "a grade that was kept isn't removed in place of its twin, once the twin's file has gone" {
+  (a, b) =
+    (Correction { identifier: "g", file: "a.cc" }, Correction { identifier: "g", file: "b.cc" })
+  var worked = Board.new([a, b], sample_events()), board = Board.new([b], sample_events())
+  worked.remove_grade(worked.grade_order[0])
+  expect restore(edit board, read_report(write_report(worked))) == []
+  expect board.grades.size() == 1
+}
