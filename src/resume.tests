@@ -196,3 +196,37 @@ test "a grade that was kept isn't removed in place of its twin, once the twin's 
   expect restore(edit board, read_report(write_report(worked))) == []
   expect board.grades.size() == 1
 }
+
+type Fate = unmatched | paired | shared | removed
+type Twins = List<Fate> where it.size <= 5
+type TwinCount = Int where 0 <= it <= 5
+
+test "of identical grades, as many are kept as were, if that many are left" (
+  fates: Twins,
+  count: TwinCount,
+) {
+  twin = Correction { identifier: "g", file: "a.cc" }
+  events = List.filled_by(10, at => sample_event(at, "A", "", "{at / 2}"))
+  others = sample_corrections()
+  var worked = Board.new(List.filled(fates.size, twin) + others, events)
+  grades = copy worked.grade_order
+  worked.remove_grade(grades[fates.size])
+  for at, fate in fates {
+    match fate {
+      :unmatched => {}
+      :paired => worked.pair(grades[at], worked.event_order[2 * at])
+      :shared => {
+        worked.share(grades[at], "{at}")
+        worked.fill_scene(grades[at])
+      }
+      :removed => worked.remove_grade(grades[at])
+    }
+  }
+
+  var board = Board.new(List.filled(count, twin) + others, events)
+  _ = restore(edit board, read_report(write_report(worked)))
+  kept = fates.count(fate => fate is not :removed)
+  added = max(count - fates.size, 0)
+  expect board.grades.values.count(grade => grade.correction == twin) == min(kept, count) + added
+  expect board.removed_grades.count(grade => grade.correction != twin) == 1
+}
