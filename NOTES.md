@@ -38,6 +38,7 @@ Pairing
 Saving and resuming
 - A saved event is recognized by its number, reel, clip and timecodes, and a saved grade by its identifier, values and occurrence. So a recut event or a revised grade has to be paired again.
 - A row with no pairing or share is dropped silently once its grade or event has left the inputs. So is any removed row.
+- If some of several identical grades leave the inputs, the removed ones count as the first to go. The rest are numbered anew, so a pairing of theirs may be stale.
 - A grade stays shared when `--drop-stale` drops its pairings, so `f` can fill the recut scene.
 - If rows of an edited CSV conflict, the later one counts as stale. A file with other columns is refused, even with `--drop-stale`.
 - If something else writes the CSV during a run, saving stops until that file is moved away. Results that still can't be saved at the end are printed.

@@ -31,6 +31,9 @@ pub data Row {
   shared_scene: Text?,
 }
 
+// The grade's key without its occurrence, which is the same for identical grades.
+pub fn Row.correction_key(self) -> List<Text> { copy @grade_key[..grade_key_columns.size - 1] }
+
 pub data NotAReport { line: Int }
 
 pub NotAReport is Shown {

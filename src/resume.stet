@@ -20,6 +20,8 @@ type Index {
   events: Map<List<Text>, Id<Event>>,
   // The shared scene on each grade's first row.
   marks: Map<Id<Grade>, Text?> = Map(),
+  // How many grades were kept but aren't in the inputs, by their `correction_key`.
+  missing: Map<List<Text>, Int>,
 }
 
 // `board` has to be new.
@@ -42,9 +44,11 @@ pub fn restore(edit board: Board, rows: [Row]) -> List<StaleRow> {
     }
   }
 
+  grades = Map.of(board.grade_order, id => (board.grades.at(id).key(), id))
   var index = Index {
-    grades: Map.of(board.grade_order, id => (board.grades.at(id).key(), id)),
+    grades,
     events: Map.of(board.event_order, id => (board.events.at(id).key(), id)),
+    missing: count_missing(rows, grades),
   }
 
   var stale = List<StaleRow>()
@@ -72,6 +76,19 @@ pub fn restore(edit board: Board, rows: [Row]) -> List<StaleRow> {
   }
 
   stale
+}
+
+fn count_missing(rows: [Row], grades: Map<List<Text>, Id<Grade>>) -> Map<List<Text>, Int> {
+  var counts = Map<List<Text>, Int>(), seen = Set<List<Text>>()
+  for row in rows {
+    is_kept = row.status is :paired | :unmatched_grade
+    if is_kept and not grades.has(row.grade_key) and not seen.has(row.grade_key) {
+      seen.add(row.grade_key)
+      counts.increment(row.correction_key())
+    }
+  }
+
+  counts
 }
 
 spec fn names_pair(row: Row, board: Board, grade: Id<Grade>, event: Id<Event>) -> Bool {
@@ -116,6 +133,14 @@ fn restore_row(edit board: Board, edit index: Index, row: Row) {
     :removed_grade => if index.grades.get(row.grade_key) is some(grade) {
       is_shared = board.grades.get(grade)?.shared_scene is not none
       if is_shared or not board.events_of(grade).is_empty() { fail Misfit.conflict }
+
+      // When one of several identical grades leaves the inputs, the rest are numbered anew. So this
+      // may be the one that was kept.
+      if edit index.missing.get(row.correction_key()) is some(count) and count > 0 {
+        count -= 1
+        return
+      }
+
       board.remove_grade(restore_mark(edit board, edit index, row))
     }
     :removed_event => if index.events.get(row.event_key) is some(event) {
