@@ -1,6 +1,7 @@
 // A Session runs the view with no terminal.
 import random
 import ./board { Board }
+import ./cdl { Correction }
 import ./samples { Step, board_after, pairings, sample_board, sample_corrections, sample_event }
 
 const escape = "\x1b"
@@ -39,6 +40,21 @@ test "the grades are listed, with the values of the selected one" {
   expect text.contains("Grades: 3 of 3 unmatched") and text.contains("look_7")
   expect text.contains("STREET, from day1.ccc") and text.contains("(0.8 0.9 1.1)(0 0 0)(1 1 1)")
   expect screen.selection() == "STREET unmatched"
+}
+
+test "a grade with six decimal places shows its saturation on 80 columns" {
+  values = "1.000000 1.000000 1.000000"
+  correction = Correction {
+    identifier: "a",
+    file: "a.cc",
+    slope: values,
+    offset: values,
+    power: values,
+    saturation: "0.950000",
+  }
+
+  var screen = Screen { ..Screen.new(), app: App.new(Board.new([correction], [])) }
+  expect screen.press("").contains("0.950000")
 }
 
 test "Tab shows the events, and goes back" {
