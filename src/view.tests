@@ -57,6 +57,41 @@ test "a grade with six decimal places shows its saturation on 80 columns" {
   expect screen.press("").contains("0.950000")
 }
 
+type Columns = Int where 50 <= it <= 120
+type NameSize = Int where 1 <= it <= 100
+type Places = Int where 1 <= it <= 16
+
+// Returns the text without the spaces and borders that wrapping may have put in it.
+fn unwrapped(text: Str) -> Text { text.replace("│", "").words().list().join("") }
+
+test "all that tells the selected grade or event from another is shown" (
+  columns: Columns,
+  name_size: NameSize,
+  places: Places,
+) {
+  (name, zeros) = ("n".repeat(name_size), "0".repeat(places))
+  values = List.filled_by(3, at => "0.{zeros}{at}").join(" ")
+  correction = Correction {
+    identifier: "{name}1",
+    file: "a.cc",
+    slope: values,
+    offset: values,
+    power: values,
+    saturation: "0.{zeros}9",
+  }
+
+  event = sample_event(1, "A001C003_270107_R1AB", "{name}2", none)
+  var screen = Screen {
+    app: App.new(Board.new([correction], [event])),
+    session: ui.Session.new((columns, 24)),
+  }
+
+  grade_text = unwrapped(screen.press(""))
+  expect correction.key().all(part => grade_text.contains(unwrapped(part)))
+  event_text = unwrapped(screen.press(each("\t", "\r")))
+  expect event.key().all(part => event_text.contains(part))
+}
+
 test "Tab shows the events, and goes back" {
   var screen = Screen.new()
   expect screen.press("\t{down}").contains("Record 10:00:02:00 to 10:00:03:00")
