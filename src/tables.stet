@@ -87,16 +87,17 @@ fn event_cell(board: Board, id: Id<Event>, column: Size) {
 
 fn event_title(event: Event) -> Text { "{event.number} {event.reel} {event.clip}".trim() }
 
-// The details take two rows. They tell apart grades or events that have the same names.
+// The details tell apart grades or events that have the same names, so they wrap and aren't cut
+// off.
 pub fn grade_details(grade: Grade) {
   correction = grade.correction
-  ui.label("{correction.identifier}, from {correction.file}", style: muted)
-  ui.label("SOP {correction.sop()}  SAT {correction.saturation}", style: muted)
+  ui.text("{correction.identifier}, from {correction.file}", style: muted)
+  ui.text("SOP {correction.sop()}  SAT {correction.saturation}", style: muted)
 }
 
 pub fn event_details(event: Event) {
-  ui.label(event_title(event), style: muted)
-  ui.label(
+  ui.text(event_title(event), style: muted)
+  ui.text(
     "Source {event.source_in} to {event.source_out}  Record {event.record_in} to {event.record_out}",
     style: muted,
   )
