@@ -5,6 +5,12 @@
 - **Is 12A part of scene 12?** In a clip name, yes: the letter is taken as a setup. A `* SCENE:` comment is taken as it's written, so there 12A and 12 differ.
 - **Should marking a grade as shared attach it to the whole scene?** For now it doesn't, since a wrong grade costs more than a key press. One more key attaches it to the scene's ungraded events.
 - **What form should the paired list take?** For now it's one CSV file, with the unmatched grades and events below the pairs. No EDL is written.
+- **Which clip names are slates?** `27-01-07`, `5D_01` and `101_12_3` give scenes 27, 5 and 101, though they may be a date, a camera and an episode, and `f` trusts that. The alternative is to take scenes only from `* SCENE:` comments.
+- **Is a link to a grade file a second copy of its grades?** For now it is, if it has a name of its own. So `*.ccc` over day3.ccc and a link latest.ccc lets one unshared grade go on two events. The alternative is to read it once, unless the grade goes by the file's name.
+- **Is a removal saved work, under rule 7?** For now it isn't. One run that leaves out a grade file forgets which of its grades were removed, and they come back with the file. The alternative is to stop until `--drop-stale` is given.
+- **What may be edited in the CSV?** For now, whole rows, in a text editor. A scene that's typed in, or a grade on an `unmatched event` row, is erased by the next run. A spreadsheet that saves 001 as 1 makes that event's pairing stale and forgets its removal. The alternative is to refuse a file with such edits.
+- **Should `--drop-stale` end a share when it drops all of the grade's pairings?** For now the grade stays shared, so `f` can fill the recut scene. If the recut renumbered the scenes, that would be the wrong scene.
+- **Which other names do your tools write?** `* KEY CLIP NAME:` isn't read, so a key's foreground is found only by its reel. A MediaRef is read only beside its grade, and if several share a parent, the last names all of its grades that have no id. Real exports would settle this.
 
 ## Rules that must always hold
 1. A grade is attached to at most one event, unless I marked it as shared.
@@ -33,13 +39,12 @@ Pairing
 - Pairing an unshared grade again moves it. Replacing another grade, and removing anything, ask first.
 - A paired grade is shared across its event's scene. For an unpaired one, the editor picks an event to name the scene.
 - A grade that's on several events can't stop being shared. A shared grade with no event counts as unmatched.
-- Undo goes back to the start of the run. To bring back something that an earlier run removed, delete its row from the CSV.
+- Undo goes back to the start of the run. To bring back something that an earlier run removed, delete its row from the CSV in a text editor.
 
 Saving and resuming
 - A saved event is recognized by its number, reel, clip and timecodes, and a saved grade by its identifier, values and occurrence. So a recut event or a revised grade has to be paired again.
 - A row with no pairing or share is dropped silently once its grade or event has left the inputs. So is any removed row.
 - If some of several identical grades leave the inputs, the removed ones count as the first to go. The rest are numbered anew, so a pairing of theirs may be stale.
-- A grade stays shared when `--drop-stale` drops its pairings, so `f` can fill the recut scene.
 - If rows of an edited CSV conflict, the later one counts as stale. A file with other columns is refused, even with `--drop-stale`.
 - If something else writes the CSV during a run, saving stops until that file is moved away. Results that still can't be saved at the end are printed.
 - A name that a spreadsheet could run as a formula is written with a ' before it.

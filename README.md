@@ -22,7 +22,7 @@ It reads one CMX 3600 EDL, and any number of ASC CDL files (.cdl, .ccc or .cc). 
 An event's scene comes from a `* SCENE: 12` comment in the EDL, or else from a clip name that starts with a slate, such as `12A-3`.
 
 ## The results
-The `--out` file is a CSV with a row for each pair, then each unmatched grade and event, and then whatever you removed. Its `status` column says which. It's saved a quarter of a second after a change, and again on the way out. The input files are never changed.
+The `--out` file is a CSV with a row for each pair, then each unmatched grade and event, and then whatever you removed. Its `status` column says which. It's saved a quarter of a second after a change, unless Ctrl-Z suspends the program first, and again on the way out. The input files are never changed.
 
 Run the same command again to carry on. If the inputs have changed so that a saved pairing no longer fits, the program names its line and stops. Add `--drop-stale` to go on without those lines.
 
@@ -39,10 +39,11 @@ Which row a key acts on, the questions that it asks, and what undo goes back to 
 
 **Nothing goes missing.**
 - Of the shots found in the EDL, only black, those with no length and repeats are left out. A repeat has the same number, names and four timecodes.
+- An event keeps a scene that was found for it or for one of its repeats.
 - The pairing starts with every grade and event that the readers pass on, in order, and with nothing paired, shared or removed. No change alters their names or values, and each one that's removed is recorded.
 - The three lists that the CSV is written from hold exactly the pairs, the grades with no event and the events with no grade, each once.
 
-The rest of reading is only tested: parsing the files, passing on all that they hold, skipping one that's named twice, recognizing black and sound, and finding scenes. So is writing the lists as CSV.
+The rest of reading is only tested: parsing the files, passing on all that they hold, skipping a file that's named twice or a line that's repeated at once, recognizing black and sound, and finding each shot's name and scene. So is writing the lists as CSV.
 
 **The picker.** With nothing typed, the ranking has every event that the grade may go on, and otherwise every one of those that matches. Each is there once. A higher score comes first, and in a tie an event with no grade does. Which names match, their scores, the order of any other tie, the highlights and the screen are only tested.
 
@@ -51,7 +52,7 @@ The rest of reading is only tested: parsing the files, passing on all that they 
 - A save asks to replace the file only if it's missing, is empty, or still holds what this run read or wrote. Nothing else in the program writes a file.
 - A run that ends without an error has saved once more after its screen closed.
 
-These would also hold if every line or save were refused, so it's only tested that good ones go through. So are reading the CSV, putting back shares and removals, and when and what the program autosaves. Comparing and replacing the file is left to Stet's library, which can miss another program's write at that same instant.
+These would also hold if every line or save were refused, so it's only tested that good ones go through. So are reading the CSV, putting back shares and removals, when the program autosaves, and that each save is given the latest work. Comparing and replacing the file is left to Stet's library, which can miss another program's write at that same instant.
 
 ## What's checked as it runs
 The program can write only the `--out` file, by the limits in package.stet. Pairing, sharing and removing check that their grade or event is still there. If a bug breaks that, the key is undone and an error is shown.
