@@ -310,3 +310,61 @@ test "whatever fails during a save, the file has the old work or the new" with s
       or (exit_code != 0 and saved_pairs() == ["001 a001c0"])
   })
 }
+
+// Makes a run that types the keys and quits, and returns what it said on standard error.
+fn run_keys(command: Str, keys: Str = "") -> Text {
+  process = start(command)
+  process.type_text(keys)
+  expect quit(process) == 0
+  process.stderr()
+}
+
+// Returns what the program says as it stops at the saved file, which it has to leave alone.
+fn stop_message(command: Str) -> Text {
+  before = read_file("out.csv")
+  process = start_command(command, has_terminal: true)
+  expect process.wait_for_exit(1m) == 1 and read_file("out.csv") == before
+  process.stderr()
+}
+
+fn named_lines(message: Str) -> List<Int> {
+  message.lines().filter_map(line => (try line.cut_text("out.csv line ").1).cut(':').0.to_int())
+}
+
+fn saved_grades(status: Str) -> List<Text> { saved_rows(status).map(cells => cells[9]) }
+
+test "a removed grade whose file is left out is forgotten only on request" with scenarios {
+  with_example(() => {
+    write_grade("old.cc", "old_look")
+    with_old = "-o out.csv reel1.edl old.cc grades.ccc"
+    _ = run_keys(with_old, "dy")
+    expect named_lines(stop_message(arguments)) == [16]
+    expect run_keys(with_old) == "" and saved_grades("removed grade") == ["old_look"]
+    expect named_lines(run_keys("--drop-stale {arguments}")) == [16]
+    expect read_file("out.csv")?.contains("old_look") == false
+  })
+}
+
+test "a removed event that has been trimmed comes back only on request" with scenarios {
+  with_example(() => {
+    _ = run_keys(arguments, "\t{"\x1b[B".repeat(7)}dy")
+    expect saved_rows("removed event").map(cells => cells[1]) == ["008"]
+    write_file("reel1.edl", edit_list.replace("38:00 01:00:42:00", "38:00 01:00:41:00"))
+    expect named_lines(stop_message(arguments)) == [15]
+    expect named_lines(run_keys("--drop-stale {arguments}")) == [15]
+    expect saved_rows("unmatched event").any(cells => cells[1] == "008")
+  })
+}
+
+test "when one of two identical grades leaves, the removed one's line is stale" with scenarios {
+  with_example(() => {
+    write_grade("a.cc", "twin")
+    write_grade("b.cc", "twin")
+    _ = run_keys("-o out.csv reel1.edl a.cc b.cc", "dy")
+    only_b = "-o out.csv reel1.edl b.cc"
+    expect named_lines(stop_message(only_b)) == [11]
+    expect named_lines(run_keys("--drop-stale {only_b}")) == [11]
+    expect saved_grades("unmatched grade") == ["twin"] and saved_grades("removed grade") == []
+    expect run_keys(only_b) == "" and saved_grades("unmatched grade") == ["twin"]
+  })
+}
