@@ -35,6 +35,12 @@ pub fn restore(edit board: Board, rows: [Row]) -> List<StaleRow> {
     }
   }
 
+  // So is each share, and each removal.
+  claim every row in rows {
+    result.any(stale => stale.line == row.line)
+      or (is_share_back(row, board) and is_removal_back(row, board))
+  }
+
   // No pairing is made up.
   claim every event: Id<Event> {
     if board.grade_of(event) is some(grade) and (old board).grade_of(event) is none {
@@ -70,6 +76,12 @@ pub fn restore(edit board: Board, rows: [Row]) -> List<StaleRow> {
       }
     }
 
+    invariant index.describes(board)
+    invariant every earlier in rows[..done] {
+      stale.any(each => each.line == earlier.line)
+        or (index.has_share(earlier, board) and is_removal_back(earlier, board))
+    }
+
     restore_row(edit board, edit index, row) catch misfit {
       stale.push(StaleRow { line: row.line, misfit })
     }
@@ -98,6 +110,44 @@ spec fn names_pair(row: Row, board: Board, grade: Id<Grade>, event: Id<Event>) -
     and named_event.key() == row.event_key
 }
 
+spec fn is_share_back(row: Row, board: Board) -> Bool {
+  if row.status is :paired | :unmatched_grade and row.shared_scene is not none {
+    any id in board.grade_order {
+      board.grades.at(id).key() == row.grade_key
+        and board.grades.at(id).shared_scene == row.shared_scene
+    }
+  }
+}
+
+spec fn is_removal_back(row: Row, board: Board) -> Bool {
+  match row.status {
+    :removed_grade => any grade in board.removed_grades { grade.key() == row.grade_key }
+    :removed_event => any event in board.removed_events { event.key() == row.event_key }
+    :paired | :unmatched_grade | :unmatched_event => true
+  }
+}
+
+// True if what's left on the board has the keys and the marks that the index gives it.
+spec fn Index.describes(self, board: Board) -> Bool {
+  (every key, id in @grades {
+    if board.grades.get(id) is some(grade) { grade.key() == key }
+  })
+    and (every key, id in @events {
+      if board.events.get(id) is some(event) { event.key() == key }
+    })
+    and every id, mark in @marks {
+      if mark is not none and board.grades.get(id) is some(grade) { grade.shared_scene == mark }
+    }
+}
+
+spec fn Index.has_share(self, row: Row, board: Board) -> Bool {
+  if row.status is :paired | :unmatched_grade and row.shared_scene is not none {
+    @grades.get(row.grade_key) is some(id)
+      and @marks.has(id)
+      and board.grades.get(id)?.shared_scene == row.shared_scene
+  }
+}
+
 spec fn Index.pair_in(self, row: Row) -> (Id<Grade>, Id<Event>)? {
   if row.status is not :paired { return none }
   (try @grades.get(row.grade_key), try @events.get(row.event_key))
@@ -115,6 +165,25 @@ fn restore_row(edit board: Board, edit index: Index, row: Row) {
       or ((old board).grade_of(event) is none
         and board.grade_of(event) is some(grade)
         and index.pair_in(row) == (grade, event))
+  }
+
+  claim if (old index).describes(old board) { index.describes(board) }
+  claim if (old index).describes(old board) and succeeds {
+    index.has_share(row, board) and is_removal_back(row, board)
+  }
+
+  claim every grade: Id<Grade> {
+    if (old index).describes(old board)
+        and (old index).marks.has(grade)
+        and (old board).grades.get(grade)?.shared_scene is some(scene) {
+      board.grades.get(grade)?.shared_scene == scene
+    }
+  }
+
+  claim (old board).removed_grades.is_prefix_of(board.removed_grades)
+    and (old board).removed_events.is_prefix_of(board.removed_events)
+  claim every grade: Id<Grade> {
+    if (old index).marks.has(grade) { index.marks.has(grade) }
   }
 
   match row.status {

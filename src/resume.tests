@@ -2,7 +2,8 @@ import random
 import ./cdl { Correction }
 import ./report { read_report, write_report }
 import ./samples {
-  Step, board_after, pairings, sample_board, sample_corrections, sample_event, sample_events,
+  EventAt, GradeAt, Step, board_after, pairings, sample_board, sample_corrections, sample_event,
+  sample_events,
 }
 
 // Returns the pairings that are put back, and why each of the other rows isn't.
@@ -62,6 +63,28 @@ test "an event that has changed scene loses a shared grade, but keeps its own" {
 test "it isn't a loss if something unmatched or removed has left the inputs" {
   text = write_report(board_after([:remove_grade(0), :remove_event(0)]))
   expect resumed(Board.new([], []), text) == ("", [])
+}
+
+test "whatever leaves the inputs, the stale lines are just those that had work on it" (
+  steps: List<Step>,
+  gone_grades: List<GradeAt>,
+  gone_events: List<EventAt>,
+) {
+  identifiers = gone_grades.map(at => sample_corrections()[at].identifier)
+  numbers = gone_events.map(at => sample_events()[at].number)
+  var board = Board.new(
+    sample_corrections().filter(correction => not identifiers.has(correction.identifier)),
+    sample_events().filter(event => not numbers.has(event.number)),
+  )
+
+  rows = read_report(write_report(board_after(steps)))
+  lost = rows.filter(row => {
+    is_work =
+      row.status is not (:unmatched_grade | :unmatched_event) or row.shared_scene is not none
+    is_work and (identifiers.has(row.grade_key[0]) or numbers.has(row.event_key[0]))
+  })
+
+  expect restore(edit board, rows).map(row => row.line) == lost.map(row => row.line)
 }
 
 test "where an edited report contradicts itself, the earlier line wins" {
@@ -224,9 +247,14 @@ test "of identical grades, as many are kept as were, if that many are left" (
   }
 
   var board = Board.new(List.filled(count, twin) + others, events)
-  _ = restore(edit board, read_report(write_report(worked)))
+  rows = read_report(write_report(worked))
+  stale = restore(edit board, rows).map(row => row.line)
   kept = fates.count(fate => fate is not :removed)
   added = max(count - fates.size, 0)
   expect board.grades.values.count(grade => grade.correction == twin) == min(kept, count) + added
   expect board.removed_grades.count(grade => grade.correction != twin) == 1
+
+  // Each removal is either put back or named.
+  named = rows.count(row => row.status is :removed_grade and stale.has(row.line))
+  expect board.removed_grades.size + named == worked.removed_grades.size
 }
