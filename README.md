@@ -24,7 +24,7 @@ An event's scene comes from a `* SCENE: 12` comment in the EDL, or else from a c
 ## The results
 The `--out` file is a CSV with a row for each pair, then each unmatched grade and event, and then whatever you removed. Its `status` column says which. It's saved a quarter of a second after a change, unless Ctrl-Z suspends the program first, and again on the way out. The input files are never changed.
 
-Run the same command again to carry on. If the inputs have changed so that a saved pairing no longer fits, the program names its line and stops. Add `--drop-stale` to go on without those lines.
+Run the same command again to carry on. If the inputs have changed so that a saved pairing, share or removal no longer fits, the program names its line and stops. Add `--drop-stale` to go on without those lines.
 
 ## What's proved
 **Pairing.** These hold for the pairings in memory, whatever is pressed and whatever a resumed file says:
@@ -48,11 +48,11 @@ The rest of reading is only tested: parsing the files, passing on all that they 
 **The picker.** With nothing typed, the ranking has every event that the grade may go on, and otherwise every one of those that matches. Each is there once. A higher score comes first, and in a tie an event with no grade does. Which names match, their scores, the order of any other tie, the highlights and the screen are only tested.
 
 **Saving and resuming.**
-- Resuming puts each saved pairing back or reports its line as stale, and makes no pairing up. Without `--drop-stale`, a stale line refuses the resume.
+- Resuming puts each saved pairing, share and removal back or reports its line as stale, and makes no pairing up. Without `--drop-stale`, a stale line refuses the resume.
 - A save asks to replace the file only if it's missing, is empty, or still holds what this run read or wrote. Nothing else in the program writes a file.
 - A run that ends without an error has saved once more after its screen closed.
 
-These would also hold if every line or save were refused, so it's only tested that good ones go through. So are reading the CSV, putting back shares and removals, when the program autosaves, and that each save is given the latest work. Comparing and replacing the file is left to Stet's library, which can miss another program's write at that same instant.
+These would also hold if every line or save were refused, so it's only tested that good ones go through. So are reading the CSV, which of several identical grades counts as having left, that no share or removal is made up, when the program autosaves, and that each save is given the latest work. Comparing and replacing the file is left to Stet's library, which can miss another program's write at that same instant.
 
 ## What's checked as it runs
 The program can write only the `--out` file, by the limits in package.stet. Pairing, sharing and removing check that their grade or event is still there. If a bug breaks that, the key is undone and an error is shown.

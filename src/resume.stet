@@ -153,7 +153,7 @@ spec fn Index.pair_in(self, row: Row) -> (Id<Grade>, Id<Event>)? {
   (try @grades.get(row.grade_key), try @events.get(row.event_key))
 }
 
-// A row with no pairing and no mark loses nothing if its grade or event has gone from the inputs.
+// An unmatched row with no mark loses nothing if its grade or event has gone from the inputs.
 fn restore_row(edit board: Board, edit index: Index, row: Row) {
   claim identical(index.grades, (old index).grades) and identical(index.events, (old index).events)
   claim if succeeds and row.status is :paired {
@@ -199,20 +199,22 @@ fn restore_row(edit board: Board, edit index: Index, row: Row) {
       _ = restore_mark(edit board, edit index, row)
     }
     :unmatched_event => {}
-    :removed_grade => if index.grades.get(row.grade_key) is some(grade) {
+    :removed_grade => {
+      grade = index.grades.get(row.grade_key) else fail Misfit.no_grade
       is_shared = board.grades.get(grade)?.shared_scene is not none
       if is_shared or not board.events_of(grade).is_empty() { fail Misfit.conflict }
 
       // When one of several identical grades leaves the inputs, the rest are numbered anew. So this
-      // may be the one that was kept.
+      // number may now be a kept one's, and the removed one counts as having left.
       if edit index.missing.get(row.correction_key()) is some(count) and count > 0 {
         count -= 1
-        return
+        fail Misfit.no_grade
       }
 
       board.remove_grade(restore_mark(edit board, edit index, row))
     }
-    :removed_event => if index.events.get(row.event_key) is some(event) {
+    :removed_event => {
+      event = index.events.get(row.event_key) else fail Misfit.no_event
       if not is_free(board, event) { fail Misfit.conflict }
       board.remove_event(event)
     }

@@ -60,9 +60,9 @@ test "an event that has changed scene loses a shared grade, but keeps its own" {
     == ("-01-", [:outside_scene])
 }
 
-test "it isn't a loss if something unmatched or removed has left the inputs" {
+test "once the inputs have gone, a removal is a loss and what's unmatched isn't" {
   text = write_report(board_after([:remove_grade(0), :remove_event(0)]))
-  expect resumed(Board.new([], []), text) == ("", [])
+  expect resumed(Board.new([], []), text) == ("", [:no_grade, :no_event])
 }
 
 test "whatever leaves the inputs, the stale lines are just those that had work on it" (
@@ -216,7 +216,8 @@ test "a grade that was kept isn't removed in place of its twin, once the twin's 
     (Correction { identifier: "g", file: "a.cc" }, Correction { identifier: "g", file: "b.cc" })
   var worked = Board.new([a, b], sample_events()), board = Board.new([b], sample_events())
   worked.remove_grade(worked.grade_order[0])
-  expect restore(edit board, read_report(write_report(worked))) == []
+  expect restore(edit board, read_report(write_report(worked)))
+    == [StaleRow { line: 7, misfit: :no_grade }]
   expect board.grades.size() == 1
 }
 
