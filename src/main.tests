@@ -7,6 +7,7 @@ import server/scenarios {
   HostProcess, becomes_true, main_host, read_file, run_command, set_disk_fault, start_command,
   write_file,
 }
+import ./samples { with_cell }
 
 const edit_list: [u8] = embed "../example/reel1.edl"
 const grades: [u8] = embed "../example/grades.ccc"
@@ -366,5 +367,57 @@ test "when one of two identical grades leaves, the removed one's line is stale" 
     expect named_lines(run_keys("--drop-stale {only_b}")) == [11]
     expect saved_grades("unmatched grade") == ["twin"] and saved_grades("removed grade") == []
     expect run_keys(only_b) == "" and saved_grades("unmatched grade") == ["twin"]
+  })
+}
+
+// Replaces one cell of the saved file, as an editor might by hand.
+fn type_cell(line: Int, column: Str, text: Str) {
+  write_file("out.csv", with_cell(read_file("out.csv") else "", line, column, text))
+}
+
+// Returns the number, clip and scene of each saved event that has this status.
+fn saved_events(status: Str) -> List<Text> {
+  saved_rows(status).map(cells => "{cells[1]}|{cells[3]}|{cells[8]}")
+}
+
+test "a grade or a scene that's typed into the file is erased only on request" with scenarios {
+  with_example(() => {
+    _ = run_keys(arguments, "\rwide\r")
+    work = read_file("out.csv")
+    type_cell(13, "grade", "dji0042")
+    type_cell(14, "scene", "15")
+    message = stop_message(arguments)
+    expect named_lines(message) == [13, 14] and message.contains("line 13: its grade cell")
+    expect message.contains("line 14: its scene cell") and message.contains("set in the EDL")
+    expect named_lines(run_keys("--drop-stale {arguments}")) == [13, 14]
+    expect read_file("out.csv") == work and saved_pairs() == ["001 a001c0"]
+  })
+}
+
+test "giving up a typed cell keeps its line's pairing or removal" with scenarios {
+  with_example(() => {
+    _ = run_keys(arguments, "\rwide\r{"\x1b[B".repeat(4)}dy")
+    work = read_file("out.csv")
+    type_cell(2, "scene", "13")
+    type_cell(14, "event", "004")
+    message = stop_message(arguments)
+    expect named_lines(message) == [2, 14] and message.contains("line 14: its event cell")
+    expect named_lines(run_keys("--drop-stale {arguments}")) == [2, 14]
+    expect read_file("out.csv") == work and saved_grades("removed grade") == ["test_chart"]
+    expect saved_events("paired") == ["001|12-1 Kitchen wide|12"]
+  })
+}
+
+test "an empty scene and a grade's file are refreshed without a word" with scenarios {
+  with_example(() => {
+    _ = run_keys(arguments, "\rwide\r")
+    type_cell(2, "scene", "")
+    write_file("reel1.edl", edit_list.replace("Gulls", "Gulls\n* SCENE: 15"))
+    write_file("day1.ccc", grades)
+    scenarios.remove_file("grades.ccc")
+    expect run_keys("-o out.csv reel1.edl day1.ccc") == ""
+    expect saved_rows("paired").map(cells => "{cells[1]} {cells[8]} {cells[13]}")
+      == ["001 12 day1.ccc"]
+    expect saved_events("unmatched event").has("008|Gulls|15")
   })
 }

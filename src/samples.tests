@@ -1,4 +1,5 @@
 // A small cut and its grades, for the tests of every module.
+import csv
 import ./board { Board }
 import ./cdl { Correction }
 import ./edl { Event }
@@ -90,4 +91,14 @@ pub fn board_after(steps: [Step]) -> Board {
   var history = History.new(start)
   for step in steps { _ = take_step(edit history, start, step) }
   history.board
+}
+
+// Returns the report with one cell replaced. No cell above it may span lines.
+pub fn with_cell(report: Str, line: Int, column: Str, text: Str) -> Text {
+  var rows = csv.rows(report, ',') catch e { panic("the report is damaged: {e}") }
+  at = rows[0].find(column) else panic("there's no such column")
+  rows[line - 1][at] = text
+  var writer = csv.Writer.for_people(',', line_ending: :lf)
+  for cells in rows { writer.write_row(cells) }
+  writer.take_text()
 }
