@@ -3,7 +3,7 @@ import ./cdl { Correction }
 import ./report { read_report, write_report }
 import ./samples {
   EventAt, GradeAt, Step, board_after, pairings, sample_board, sample_corrections, sample_event,
-  sample_events,
+  sample_events, with_cell,
 }
 
 // Returns the pairings that are put back, and why each of the other rows isn't.
@@ -258,4 +258,26 @@ test "of identical grades, as many are kept as were, if that many are left" (
   // Each removal is either put back or named.
   named = rows.count(row => row.status is :removed_grade and stale.has(row.line))
   expect board.removed_grades.size + named == worked.removed_grades.size
+}
+
+test "what's typed into a scene or an empty cell is either saved again or reported" (
+  steps: List<Step>,
+  is_a_scene: Bool,
+) {
+  written = write_report(board_after(steps))
+  rows = written.lines().map(line => line.split(',').list())
+  typed = if is_a_scene { "12" } else { "x" }
+  for line in 2..=rows.size {
+    for at, column in rows[0] {
+      if column != "scene" and not rows[line - 1][at].is_empty() { continue }
+      edited = with_cell(written, line, column, typed)
+      (board, stale) = restored(edited.lines())
+      saved = write_report(board)
+      expect stale == if saved == edited { [] } else { [line] }
+
+      // Only that cell is given up. A grade's own shared scene is no stray cell, but its share.
+      is_share = column == "shared_scene" and not rows[line - 1][0].ends_with("event")
+      expect is_share or saved == written
+    }
+  }
 }
