@@ -7,7 +7,6 @@
 - **What form should the paired list take?** For now it's one CSV file, with the unmatched grades and events below the pairs. No EDL is written.
 - **Which clip names are slates?** `27-01-07`, `5D_01` and `101_12_3` give scenes 27, 5 and 101, though they may be a date, a camera and an episode, and `f` trusts that. The alternative is to take scenes only from `* SCENE:` comments.
 - **Is a link to a grade file a second copy of its grades?** For now it is, if it has a name of its own. So `*.ccc` over day3.ccc and a link latest.ccc lets one unshared grade go on two events. The alternative is to read it once, unless the grade goes by the file's name.
-- **What may be edited in the CSV?** For now, whole rows, in a text editor. A scene that's typed in, or a grade on an `unmatched event` row, is erased by the next run. A spreadsheet that saves 001 as 1 makes that event's pairing stale and forgets its removal. The alternative is to refuse a file with such edits.
 - **Should `--drop-stale` end a share when it drops all of the grade's pairings?** For now the grade stays shared, so `f` can fill the recut scene. If the recut renumbered the scenes, that would be the wrong scene.
 - **Which other names do your tools write?** `* KEY CLIP NAME:` isn't read, so a key's foreground is found only by its reel. A MediaRef is read only beside its grade, and if several share a parent, the last names all of its grades that have no id. Real exports would settle this.
 
@@ -18,7 +17,7 @@
 4. A grade or an event that I removed leaves no pairing behind.
 5. Working on one grade or event never disturbs the other pairings.
 6. Every grade and event that I kept is written out, either as paired or as unmatched, and never as both.
-7. The work that I saved is never overwritten or dropped without my say. A run drops a pairing, a share or a removal only if I give `--drop-stale`, and even then it names each such line.
+7. The work that I saved is never overwritten or dropped without my say. A run drops a pairing, a share, a removal or a typed cell only if I give `--drop-stale`, and even then it names each such line. A typed cell is a grade cell on an event's line, an event cell on a grade's line, or a `scene` that isn't the one that the EDL gives that event.
 8. A CSV that the program wrote opens without complaint on the same inputs.
 
 ## Other rules
@@ -45,6 +44,7 @@ Saving and resuming
 - A saved event is recognized by its number, reel, clip and timecodes, and a saved grade by its identifier, values and occurrence. So a recut event or a revised grade has to be paired again.
 - An unmatched row with no share is dropped silently once its grade or event has left the inputs. Any other row is then stale.
 - If some of several identical grades leave the inputs, the removed ones count as the first to go, and their lines are stale. The rest are numbered anew, so a pairing of theirs may be stale.
+- A cell that holds only a space counts as filled. A `scene` isn't checked if its event has left the inputs, so on an unmatched row it's dropped with the row.
 - If rows of an edited CSV conflict, the later one counts as stale. A file with other columns is refused, even with `--drop-stale`.
 - If something else writes the CSV during a run, saving stops until that file is moved away. Results that still can't be saved at the end are printed.
 - A name that a spreadsheet could run as a formula is written with a ' before it.

@@ -26,6 +26,16 @@ The `--out` file is a CSV with a row for each pair, then each unmatched grade an
 
 Run the same command again to carry on. If the inputs have changed so that a saved pairing, share or removal no longer fits, the program names its line and stops. Add `--drop-stale` to go on without those lines.
 
+### Editing the CSV
+**Open only a copy in a spreadsheet.** Saving from one can turn 001 into 1, and the program can't tell that from a changed event.
+
+Between runs, in a text editor, you may delete rows to forget their pairings, shares or removals, or put the rows in another order. Pair grades in the program, and set scenes in the EDL. The next run stops, and names the line and the column, for:
+- a filled grade cell (`grade` to `shared_scene`) on an `unmatched event` or `removed event` line;
+- a filled event cell (`event` to `scene`) on an `unmatched grade` or `removed grade` line;
+- a filled `scene` that isn't the one that the EDL gives that event, even if it was the EDL that changed.
+
+`--drop-stale` gives up only those cells, and keeps the line's pairing, share or removal if it fits. An empty `scene`, and the `grade_file` of a line's own grade, are refreshed silently. An edit to a line's own event or grade looks like a changed input, so the line is stale, or is dropped silently if it's unmatched and has no share.
+
 ## What's proved
 **Pairing.** These hold for the pairings in memory, whatever is pressed and whatever a resumed file says:
 - A grade is attached to at most one event unless it's shared, and a shared grade only to events in its scene.
@@ -48,11 +58,13 @@ The rest of reading is only tested: parsing the files, passing on all that they 
 **The picker.** With nothing typed, the ranking has every event that the grade may go on, and otherwise every one of those that matches. Each is there once. A higher score comes first, and in a tie an event with no grade does. Which names match, their scores, the order of any other tie, the highlights and the screen are only tested.
 
 **Saving and resuming.**
-- Resuming puts each saved pairing, share and removal back or reports its line as stale, and makes no pairing up. Without `--drop-stale`, a stale line refuses the resume.
+- Resuming puts each saved pairing, share and removal back or reports its line as stale, for some other reason than a typed cell. It makes no pairing up.
+- Resuming reports each `scene` that differs from its event's, and each cell that was found filled on a side that its line doesn't have.
+- Without `--drop-stale`, anything that's reported refuses the resume.
 - A save asks to replace the file only if it's missing, is empty, or still holds what this run read or wrote. Nothing else in the program writes a file.
 - A run that ends without an error has saved once more after its screen closed.
 
-These would also hold if every line or save were refused, so it's only tested that good ones go through. So are reading the CSV, which of several identical grades counts as having left, that no share or removal is made up, when the program autosaves, and that each save is given the latest work. Comparing and replacing the file is left to Stet's library, which can miss another program's write at that same instant.
+These would also hold if every line or save were refused, so it's only tested that good ones go through. So are reading the CSV and finding its filled cells, printing what's reported, which of several identical grades counts as having left, that no share or removal is made up, when the program autosaves, and that each save is given the latest work. Comparing and replacing the file is left to Stet's library, which can miss another program's write at that same instant.
 
 ## What's checked as it runs
 The program can write only the `--out` file, by the limits in package.stet. Pairing, sharing and removing check that their grade or event is still there. If a bug breaks that, the key is undone and an error is shown.

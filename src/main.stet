@@ -19,7 +19,7 @@ data Options {
   edit_list: cli.File,
   grades: GradeFiles,
   out: cli.File,      // save the results in this CSV file, and resume from it
-  drops_stale: Bool,  // drop saved work that no longer fits the inputs
+  drops_stale: Bool,  // drop saved work and typed cells that don't fit the inputs
 }
 
 type GradeFiles = List<cli.File> where it.size > 0

@@ -3,12 +3,12 @@ import csv
 import ./board { Board, Grade }
 import ./edl { Event }
 
-pub table Status  | label: Str {
-  paired          | "paired"
-  unmatched_grade | "unmatched grade"
-  unmatched_event | "unmatched event"
-  removed_grade   | "removed grade"
-  removed_event   | "removed event"
+pub table Status  | label: Str        | has_event: Bool | has_grade: Bool {
+  paired          | "paired"          | true            | true
+  unmatched_grade | "unmatched grade" | false           | true
+  unmatched_event | "unmatched event" | true            | false
+  removed_grade   | "removed grade"   | false           | true
+  removed_event   | "removed event"   | true            | false
 }
 
 // These are in the order of `Event.key` and `Grade.key`.
@@ -22,13 +22,16 @@ const event_columns: List<Text> = event_key_columns + ["scene"]
 const grade_columns: List<Text> = grade_key_columns + ["grade_file", "shared_scene"]
 const header: List<Text> = ["status"] + event_columns + grade_columns
 
-// A row that has been read back. A side that the row doesn't have is a key of empty cells.
+// A row that has been read back. Its status says which of the two sides mean anything.
 pub data Row {
   line: Int,
   status: Status,
   event_key: List<Text>,
+  scene: Text?,
   grade_key: List<Text>,
   shared_scene: Text?,
+  // The columns that are filled on a side that the row doesn't have.
+  stray_columns: List<Text>,
 }
 
 // The grade's key without its occurrence, which is the same for identical grades.
@@ -80,14 +83,31 @@ fn parse_row(cells: [Text], line: Int) -> Row? {
   status = try Status.all.first_where(status => status.label == cells[0])
   event = cells[1..1 + event_columns.size]
   grade = cells[1 + event_columns.size..]
-  shared_scene = grade[grade.size - 1]
+  var stray_columns = List<Text>()
+  if not status.has_event { stray_columns.append(filled_columns(event_columns, event)) }
+  if not status.has_grade { stray_columns.append(filled_columns(grade_columns, grade)) }
   Row {
     line,
     status,
     event_key: copy event[..event_key_columns.size],
+    scene: if_filled(event[event.size - 1]),
     grade_key: copy grade[..grade_key_columns.size],
-    shared_scene: if shared_scene.is_empty() { none } else { shared_scene },
+    shared_scene: if_filled(grade[grade.size - 1]),
+    stray_columns,
   }
+}
+
+fn if_filled(cell: Str) -> Text? {
+  if cell.is_empty() { none } else { cell }
+}
+
+fn filled_columns(columns: [Text], cells: [Text]) -> List<Text> {
+  var filled = List<Text>()
+  for at, cell in cells {
+    if not cell.is_empty() { filled.push(columns[at]) }
+  }
+
+  filled
 }
 
 fn row(status: Status, event: [Text], grade: [Text]) -> List<Text> {

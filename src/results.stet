@@ -43,12 +43,14 @@ pub fn Results.open(file: cli.File, edit board: Board, drops_stale: Bool) -> Res
   }
 
   stale = resume.restore(edit board, rows)
-  for row in stale {
-    Log.line("gradematch: {file} line {row.line}: {row.misfit.message}")
+  for row in stale.sorted_by(each => each.line) {
+    Log.line("gradematch: {file} line {row.line}: {row.misfit}")
   }
 
   if not stale.is_empty() and not drops_stale {
-    fail Failure { message: "nothing was changed. To go on without those lines, add --drop-stale" }
+    fail Failure {
+      message: "nothing was changed. To go on without what's named above, add --drop-stale",
+    }
   }
 
   Results { own_versions: [Frozen.of(bytes)] }

@@ -5,14 +5,30 @@ import ./board { Board, Grade }
 import ./edl { Event }
 import ./report { Row }
 
-pub table Misfit | message: LogLine {
-  no_event       | "its event isn't in the edit list, or has changed"
-  no_grade       | "its grade isn't in the grade files, or has changed"
-  outside_scene  | "its event isn't in the scene that its grade is shared across"
-  conflict       | "it conflicts with an earlier line"
+pub type Misfit =
+  // The line's pairing, share or removal can't be put back.
+  | no_event
+  | no_grade
+  | outside_scene
+  | conflict
+  // The next save would erase one cell. The rest of the line may still fit.
+  | stray_cell(column: Text)
+  | other_scene
+
+pub Misfit is Shown {
+  fn text(self) -> LogLine {
+    match self {
+      :no_event => "its event isn't in the edit list, or has changed"
+      :no_grade => "its grade isn't in the grade files, or has changed"
+      :outside_scene => "its event isn't in the scene that its grade is shared across"
+      :conflict => "it conflicts with an earlier line"
+      :stray_cell(column) => "its {column} cell is filled, but has to be empty with that status"
+      :other_scene => "its scene cell isn't its event's scene, and scenes are set in the EDL"
+    }
+  }
 }
 
-// A line of the report whose work couldn't be put back.
+// Something on a line of the report that would be lost. A line may have several.
 pub data StaleRow { line: Int, misfit: Misfit }
 
 type Index {
@@ -28,7 +44,7 @@ type Index {
 pub fn restore(edit board: Board, rows: [Row]) -> List<StaleRow> {
   // Each saved pairing is put back, or else its line is reported.
   claim every row in rows {
-    if row.status is :paired and not result.any(stale => stale.line == row.line) {
+    if row.status is :paired and not reports_work(result, row) {
       any event in (old board).event_order {
         board.grade_of(event) is some(grade) and names_pair(row, old board, grade, event)
       }
@@ -37,9 +53,12 @@ pub fn restore(edit board: Board, rows: [Row]) -> List<StaleRow> {
 
   // So is each share, and each removal.
   claim every row in rows {
-    result.any(stale => stale.line == row.line)
-      or (is_share_back(row, board) and is_removal_back(row, board))
+    reports_work(result, row) or (is_share_back(row, board) and is_removal_back(row, board))
   }
+
+  // A cell is reported if it's filled on a side that its row doesn't have, or if it gives an event
+  // a scene that the event isn't in.
+  claim every row in rows { reports_cells(result, row, old board) }
 
   // No pairing is made up.
   claim every event: Id<Event> {
@@ -57,7 +76,8 @@ pub fn restore(edit board: Board, rows: [Row]) -> List<StaleRow> {
     missing: count_missing(rows, grades),
   }
 
-  var stale = List<StaleRow>()
+  var stale = find_stale_cells(board, index.events, rows)
+  spec stale_cells = stale
   prove every key, grade in index.grades {
     board.grades.has(grade) and board.grades.at(grade).key() == key
   }
@@ -69,21 +89,49 @@ pub fn restore(edit board: Board, rows: [Row]) -> List<StaleRow> {
   spec first = index
   for done, row in rows {
     invariant every earlier in rows[..done] {
-      if earlier.status is :paired and not stale.any(each => each.line == earlier.line) {
+      if earlier.status is :paired and not reports_work(stale, earlier) {
         first.events.get(earlier.event_key) is some(event)
           and board.grade_of(event) is some(grade)
           and first.grades.get(earlier.grade_key) == grade
       }
     }
 
-    invariant index.describes(board)
+    invariant index.describes(board) and stale_cells.is_prefix_of(stale)
     invariant every earlier in rows[..done] {
-      stale.any(each => each.line == earlier.line)
+      reports_work(stale, earlier)
         or (index.has_share(earlier, board) and is_removal_back(earlier, board))
     }
 
     restore_row(edit board, edit index, row) catch misfit {
       stale.push(StaleRow { line: row.line, misfit })
+    }
+  }
+
+  stale
+}
+
+fn find_stale_cells(
+  board: Board,
+  events: Map<List<Text>, Id<Event>>,
+  rows: [Row],
+) -> List<StaleRow> {
+  proved require indexes_events(events, board)
+  claim every row in rows { reports_cells(result, row, board) }
+
+  var stale = List<StaleRow>()
+  for done, row in rows {
+    invariant every earlier in rows[..done] { reports_cells(stale, earlier, board) }
+
+    stale.append(row.stray_columns.map(column => StaleRow {
+      line: row.line,
+      misfit: :stray_cell(column),
+    }))
+
+    if row.status.has_event
+        and row.scene is not none
+        and events.get(row.event_key) is some(event)
+        and board.events.at(event).scene != row.scene {
+      stale.push(StaleRow { line: row.line, misfit: :other_scene })
     }
   }
 
@@ -101,6 +149,36 @@ fn count_missing(rows: [Row], grades: Map<List<Text>, Id<Grade>>) -> Map<List<Te
   }
 
   counts
+}
+
+// True if the row is reported for more than a cell.
+spec fn reports_work(stale: [StaleRow], row: Row) -> Bool {
+  stale.any(each => each.line == row.line and each.misfit is not (:stray_cell(_) | :other_scene))
+}
+
+spec fn reports_cells(stale: [StaleRow], row: Row, board: Board) -> Bool {
+  (every column in row.stray_columns {
+    stale.has(StaleRow { line: row.line, misfit: :stray_cell(column) })
+  })
+    and if gives_other_scene(row, board) {
+      stale.has(StaleRow { line: row.line, misfit: :other_scene })
+    }
+}
+
+spec fn indexes_events(events: Map<List<Text>, Id<Event>>, board: Board) -> Bool {
+  (every id in board.event_order { events.has(board.events.at(id).key()) })
+    and every key, id in events {
+      board.event_order.has(id) and board.events.at(id).key() == key
+    }
+}
+
+spec fn gives_other_scene(row: Row, board: Board) -> Bool {
+  row.status is :paired | :unmatched_event | :removed_event
+    and row.scene is not none
+    and (any id in board.event_order { board.events.at(id).key() == row.event_key })
+    and every id in board.event_order {
+      board.events.at(id).key() != row.event_key or board.events.at(id).scene != row.scene
+    }
 }
 
 spec fn names_pair(row: Row, board: Board, grade: Id<Grade>, event: Id<Event>) -> Bool {

@@ -57,7 +57,7 @@ test "an event that has changed scene loses a shared grade, but keeps its own" {
   var events = sample_events()
   (events[0].scene, events[2].scene) = ("13", "13")
   expect resumed(Board.new(sample_corrections(), events), saved_work())
-    == ("-01-", [:outside_scene])
+    == ("-01-", [:other_scene, :other_scene, :outside_scene])
 }
 
 test "once the inputs have gone, a removal is a loss and what's unmatched isn't" {
@@ -280,4 +280,19 @@ test "what's typed into a scene or an empty cell is either saved again or report
       expect is_share or saved == written
     }
   }
+}
+
+test "each typed cell is reported, even on a line whose event or grade has gone" {
+  typed = with_cell(with_cell(saved_work(), 6, "grade", "look_7"), 6, "shared_scene", " ")
+  board = Board.new(sample_corrections()[..2], sample_events()[..3])
+  expect resumed(board, with_cell(typed, 5, "scene", "12"))
+    == ("001", [:stray_cell("scene"), :stray_cell("grade"), :stray_cell("shared_scene")])
+}
+
+test "a line's scene is reported if the edit list no longer gives it, whatever its status" {
+  text = write_report(board_after([:pair(0, 0), :remove_event(2)]))
+  scene: Text? = each(none, "13")
+  events = sample_events().map(event => Event { ..event, scene })
+  expect resumed(Board.new(sample_corrections(), events), text)
+    == ("0--", [:other_scene, :other_scene, :other_scene])
 }
