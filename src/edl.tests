@@ -315,3 +315,16 @@ expect summary(["001 MUSIC A C {times}"]) fails :no_events
 test "no text makes the reader panic" (reel: Text, clip: Text) {
   _ = summary(["001 {reel} V C {times}", "* FROM CLIP NAME: {clip}"]) catch _ { [] }
 }
+
+test "a key's foreground has its own name, and doesn't get the background's scene" {
+  lines = [
+    "001  A001C003 V  K B      09:12:04:10 09:12:10:10 01:00:00:00 01:00:06:00",
+    "001  B001C004 V  K    000 09:58:11:02 09:58:17:02 01:00:00:00 01:00:06:00",
+    "* FROM CLIP NAME: 12-1 Kitchen wide",
+  ]
+  (scene, key) = ("* SCENE: 20", "* KEY CLIP NAME: 14-2 Screen insert")
+  expect summary(lines[..] + [scene, key])
+    == ["001|A001C003|12-1 Kitchen wide|20", "001|B001C004|14-2 Screen insert|14"]
+  expect summary(lines[..] + [key, scene])
+    == ["001|A001C003|12-1 Kitchen wide|12", "001|B001C004|14-2 Screen insert|20"]
+}

@@ -421,3 +421,34 @@ test "an empty scene and a grade's file are refreshed without a word" with scena
     expect saved_events("unmatched event").has("008|Gulls|15")
   })
 }
+
+test "a key's foreground is found by its name" with scenarios {
+  with_example(() => {
+    write_file(
+      "reel1.edl",
+      """
+        001  A001C003 V  K B      09:12:04:10 09:12:10:10 01:00:00:00 01:00:06:00
+        001  B001C004 V  K    000 09:58:11:02 09:58:17:02 01:00:00:00 01:00:06:00
+        * FROM CLIP NAME: 12-1 Kitchen wide
+        * SCENE: 20
+        * KEY CLIP NAME: 14-2 Screen insert
+        """,
+    )
+    process = start()
+    process.type_text("\rinsert")
+    scenarios.wait(1s)
+    expect screen(process).contains("B001C004") and not screen(process).contains("A001C003")
+    press(process, "\r", "Paired a001c0")
+    expect quit(process) == 0 and saved_events("paired") == ["001|14-2 Screen insert|14"]
+    expect saved_events("unmatched event") == ["001|12-1 Kitchen wide|20"]
+  })
+}
+
+test "a key's name under a plain cut is ignored" with scenarios {
+  with_example(() => {
+    write_file("reel1.edl", edit_list.replace("wide", "wide\n* KEY CLIP NAME: 14-2 Screen insert"))
+    _ = run_keys(arguments)
+    events = saved_events("unmatched event")
+    expect events.size == 8 and events[0] == "001|12-1 Kitchen wide|12"
+  })
+}
