@@ -328,3 +328,84 @@ test "a key's foreground has its own name, and doesn't get the background's scen
   expect summary(lines[..] + [key, scene])
     == ["001|A001C003|12-1 Kitchen wide|12", "001|B001C004|14-2 Screen insert|20"]
 }
+
+table BackgroundCode | text: Str {
+  apart              | "K B"
+  joined             | "KB"
+  faded              | "K B (F)"
+}
+
+table ForegroundCode | text: Str {
+  key_in             | "K 000"
+  bare               | "K"
+  key_out            | "K O 030"
+  joined             | "KO 030"
+}
+
+data KeyLayout {
+  codes: (BackgroundCode, ForegroundCode),
+  is_black: (Bool, Bool),
+  has_foreground_first: Bool,
+  has_key_name_first: Bool,
+  // Before the two names, between them and after them.
+  has_scenes: (Bool, Bool, Bool),
+  has_sound: Bool,
+  repeats_lines: Bool,
+  shares_number_with_cut: Bool,
+}
+
+test "each side of a key gets its own name and scene, however it's written" (
+  layouts: List<KeyLayout>,
+) {
+  var lines: List<Text> = ["0 FIRST V C {times}"], expected: List<Text> = ["0|FIRST||-"]
+  for index, layout in layouts {
+    n = index + 1
+    (before, between, after) = layout.has_scenes
+    var sides = [
+      (layout.is_black.0, "A", layout.codes.0.text, "back|{if between { "2" } else { "-" }}"),
+      (
+        layout.is_black.1,
+        "B",
+        layout.codes.1.text,
+        "front|{if after { "3" } else if before { "1" } else { "-" }}",
+      ),
+    ]
+    if layout.has_foreground_first { sides.reverse() }
+    for (is_black, reel, code, name_and_scene) in sides {
+      line = "{n} {if is_black { "BL" } else { reel }} V {code} {times}"
+      lines.append(if layout.repeats_lines { [line, line] } else { [line] })
+      if not is_black { expected.push("{n}|{reel}|{name_and_scene}") }
+    }
+
+    if layout.has_sound { lines.push("{n} S A C {times}") }
+    var names = ["* FROM CLIP NAME: back", "* KEY CLIP NAME: front"]
+    if layout.has_key_name_first { names.reverse() }
+    if before { lines.push("* SCENE: 1") }
+    lines.push(names[0])
+    if between { lines.push("* SCENE: 2") }
+    lines.push(names[1])
+    if after { lines.push("* SCENE: 3") }
+
+    if layout.shares_number_with_cut {
+      lines.append([
+        "{n} C V C {times}",
+        "* FROM CLIP NAME: cut",
+        "* SCENE: 4",
+        "* KEY CLIP NAME: x",
+      ])
+      expected.push("{n}|C|cut|4")
+    }
+  }
+
+  expect summary(lines.map(line => line[..])) == expected
+}
+
+test "a key's name changes nothing where there's no key" (layouts: List<Layout>) {
+  (lines, expected) = laid_out(layouts.first_items(4))
+  for at, line in lines {
+    // It mustn't even come between a line and its repeat.
+    repeat: List<Text> = if line.starts_with("*") { [] } else { [line] }
+    named = lines[..=at] + ["* KEY CLIP NAME: 14-2"] + repeat + lines[at + 1..]
+    expect summary(named.map(each_line => each_line[..])) == expected
+  }
+}
