@@ -8,7 +8,6 @@
 - **Which clip names are slates?** `27-01-07`, `5D_01` and `101_12_3` give scenes 27, 5 and 101, though they may be a date, a camera and an episode, and `f` trusts that. The alternative is to take scenes only from `* SCENE:` comments.
 - **Is a link to a grade file a second copy of its grades?** For now it is, if it has a name of its own. So `*.ccc` over day3.ccc and a link latest.ccc lets one unshared grade go on two events. The alternative is to read it once, unless the grade goes by the file's name.
 - **Should `--drop-stale` end a share when it drops all of the grade's pairings?** For now the grade stays shared, so `f` can fill the recut scene. If the recut renumbered the scenes, that would be the wrong scene.
-- **Which other names do your tools write?** `* KEY CLIP NAME:` isn't read, so a key's foreground is found only by its reel. A MediaRef is read only beside its grade, and if several share a parent, the last names all of its grades that have no id. Real exports would settle this.
 
 ## Rules that must always hold
 1. A grade is attached to at most one event, unless I marked it as shared.
@@ -24,11 +23,13 @@
 Reading
 - Sound-only events, black, and lines with no length (the outgoing side of a dissolve) aren't listed or written out. An event that's listed twice, with the same number, names and timecodes, counts once, with the first scene that's given for it. So does a line that's repeated at once, unless it has a clip name of its own.
 - In a dissolve or a wipe, a `* SCENE:` comment between the two clip names is the outgoing clip's. Anywhere else it's the incoming clip's.
+- `* KEY CLIP NAME:` names a key's foreground, which is the latest `K`, `K O` or `KO` picture line above it in its event. With no such line it's ignored. `* FROM CLIP NAME:` names the background, whichever line comes first.
+- In a key, a `* SCENE:` comment between the two names is the background's. Anywhere else it's the foreground's, unless that's black and has no name. If each line has its own comments just below it, a scene is that line's.
 - A clip name that starts with a date, such as `07.01.2027` or `2027-01-07`, gives no scene.
 - A line that starts with a digit and isn't an event stops the program, as does a grade file that's damaged or has no grade. A grade with two different slopes, offsets, powers or saturations is damaged. So is one whose SOPNode or SatNode has numbers under another name, such as `<slope>`, unless they're a description.
 - A grade file that's named twice is read once, however its folder is spelled. Files with one name in different folders are all read, and so is a link with a name of its own.
 - A file is read as UTF-8, or else as Latin-1. UTF-16 isn't supported.
-- A grade with no id goes by its MediaRef's file name, or else by its own file's name. A ColorCorrectionRef isn't a grade of its own.
+- A grade with no id goes by its MediaRef's file name, or else by its own file's name. A MediaRef is read only beside its grade, and if several share a parent, the last names all of its grades that have no id. A ColorCorrectionRef isn't a grade of its own.
 - A missing slope, offset, power or saturation is neutral. The others are written out with the digits that they came with.
 - Grades with the same identifier are separate grades. If their values are the same too, the `occurrence` column numbers them.
 

@@ -35,7 +35,7 @@ pub fn read_events(text: Str) -> List<Event> {
     // Lists that have been joined may each start with a byte-order mark.
     line = unicode.trim(raw_line.trim_prefix("\u{feff}"))
     if line.strip_prefix("*") is some(comment) {
-      if parse_comment(comment) is some(parsed) { group.comments.push(parsed) }
+      if parse_comment(comment) is some(parsed) { group.add_comment(parsed) }
     } else if line.get(0) is some('0'..='9') {
       parsed = parse_event(line) else fail ReadError.bad_event(index + 1)
       if group.shots.last()?.number != parsed.event.number { shots.append(group.finish()) }
@@ -119,6 +119,12 @@ fn Event.is_black(self) -> Bool { @reel.upper_ascii() is "BL" | "BLK" | "BLACK" 
 
 type EventLine { event: Event, has_picture: Bool, transition: Text }
 
+// A key's foreground is written K, K O or KO, and its background K B or KB.
+fn EventLine.is_foreground(self) -> Bool {
+  code = @transition.replace(" ", "")
+  code.starts_with("K") and not code.starts_with("KB")
+}
+
 fn parse_event(line: Str) -> EventLine? {
   words = line.words().list()
   if words.size < 8 { return none }
@@ -167,7 +173,7 @@ fn is_number(word: Str) -> Bool {
   not word.is_empty() and word.bytes.all(byte => byte.is_digit())
 }
 
-type Label = from_clip | to_clip | scene
+type Label = from_clip | to_clip | key_clip | scene
 type Comment { label: Label, value: Text }
 
 fn parse_comment(comment: Str) -> Comment? {
@@ -175,6 +181,7 @@ fn parse_comment(comment: Str) -> Comment? {
   label: Label = match name.trim().upper_ascii() {
     "FROM CLIP NAME" => :from_clip
     "TO CLIP NAME" => :to_clip
+    "KEY CLIP NAME" => :key_clip
     "SCENE" => :scene
     else => return none
   }
@@ -182,7 +189,7 @@ fn parse_comment(comment: Str) -> Comment? {
   Comment { label, value: value.trim() }
 }
 
-// The lines that have one number. A dissolve or a wipe has two, and its comments come after both.
+// The lines that have one number. A dissolve, a wipe or a key has two, and then its comments.
 type Group {
   // The lines that have picture.
   shots: List<Event> = [],
@@ -191,6 +198,10 @@ type Group {
   // The lines with picture that are just above those comments, and any repeats among them.
   lines: List<EventLine> = [],
   repeats: List<Event> = [],
+  // The position of the foreground, if the latest shots are a key.
+  foreground: Size? = none,
+  // The position of the latest shot that isn't a foreground.
+  background: Size? = none,
 }
 
 fn Group.add(edit self, line: EventLine) {
@@ -198,15 +209,29 @@ fn Group.add(edit self, line: EventLine) {
   if @lines.last() == line {
     @repeats.push(line.event)
   } else if line.has_picture {
+    if line.is_foreground() {
+      @foreground = @shots.size
+    } else {
+      @background = @shots.size
+
+      // A number may be used again, below the comments of a key.
+      if @lines.is_empty() { @foreground = none }
+    }
+
     @shots.push(line.event)
     @lines.push(line)
   }
 }
 
+// A key's name is left out where there's no key, so that it can't part a line from its repeat.
+fn Group.add_comment(edit self, take comment: Comment) {
+  if comment.label is not :key_clip or @foreground is not none { @comments.push(comment) }
+}
+
 // Returns the shots with their names and scenes, and leaves the group empty.
 fn Group.finish(edit self) -> List<Event> {
   @apply_comments()
-  replace(edit @shots, [])
+  replace(edit self, Group {}).shots
 }
 
 fn Group.apply_comments(edit self) {
@@ -215,14 +240,17 @@ fn Group.apply_comments(edit self) {
   var repeats = replace(edit @repeats, [])
   last = Size.of(@shots.size - 1) else return
 
-  // A scene between the two names is the outgoing clip's.
-  from_at = comments.find_where(comment => comment.label is :from_clip) else comments.size
-  to_at = comments.find_where(comment => comment.label is :to_clip) else 0
+  names = NamePositions {
+    from: comments.find_where(comment => comment.label is :from_clip),
+    to: comments.find_where(comment => comment.label is :to_clip),
+    key: comments.find_where(comment => comment.label is :key_clip),
+  }
+
+  var key_name: Text? = none
   for position, comment in comments {
     if comment.value.is_empty() { continue }
     match comment.label {
-      :from_clip => if @shots.find_where(shot => shot.clip.is_empty() and not shot.is_black())
-          is some(at) {
+      :from_clip => if @find_unnamed() is some(at) {
         @shots[at].clip = comment.value
       } else if repeats.pop() is some(repeat) {
         // A repeat with a name of its own may be another shot.
@@ -233,12 +261,47 @@ fn Group.apply_comments(edit self) {
       :to_clip => if has_transition or @shots[last].clip.is_empty() {
         @shots[last].clip = comment.value
       }
-      :scene => {
-        outgoing = if from_at < position < to_at { find_last_shot(@shots[..last]) } else { none }
-        if (outgoing else find_last_shot(@shots)) is some(at) { @shots[at].scene = comment.value }
+      :key_clip => key_name = comment.value
+      :scene => if @find_scene_owner(position, names) is some(at) {
+        @shots[at].scene = comment.value
       }
     }
   }
+
+  // This comes last, since another name may have gone to the foreground for want of a background.
+  if @foreground is some(at) and key_name is some(name) { @shots[at].clip = name }
+}
+
+// Returns the first shot that needs a name, though a key's background comes before its foreground.
+fn Group.find_unnamed(self) -> Size? {
+  first = try @shots.find_where(shot => shot.needs_name())
+  if first == @foreground and @background is some(at) and @shots[at].needs_name() {
+    at
+  } else {
+    first
+  }
+}
+
+fn Event.needs_name(self) -> Bool { @clip.is_empty() and not @is_black() }
+
+// Where each kind of clip name first appears among some comments.
+type NamePositions { from: Size?, to: Size?, key: Size? }
+
+// Returns the shot that the scene comment at this position was written for. Between two names,
+// that's the background or the outgoing clip.
+fn Group.find_scene_owner(self, position: Size, names: NamePositions) -> Size? {
+  if names.from is some(from) {
+    if names.key is some(key) and min(from, key) < position < max(from, key) { return @background }
+    if names.to is some(to)
+        and from < position < to
+        and find_last_shot(@shots[..@shots.size - 1]) is some(outgoing) {
+      return outgoing
+    }
+  }
+
+  // Black takes a scene from the background only if it has been named as a clip.
+  if @foreground is some(at) and (names.key is not none or not @shots[at].is_black()) { return at }
+  find_last_shot(@shots)
 }
 
 fn find_last_shot(shots: [Event]) -> Size? { shots.find_last_where(shot => not shot.is_black()) }

@@ -409,3 +409,29 @@ test "a key's name changes nothing where there's no key" (layouts: List<Layout>)
     expect summary(named.map(each_line => each_line[..])) == expected
   }
 }
+
+test "each line of a key may have its comments just below it" {
+  lines: List<Text> = [
+    "1 A V K B {times}",
+    "* FROM CLIP NAME: a",
+    "* SCENE: 1",
+    "1 B V K 000 {times}",
+    "* KEY CLIP NAME: b",
+    each("", "* SCENE: 2"),
+  ]
+  scene = if lines[5].is_empty() { "-" } else { "2" }
+  listed = each(lines, lines + lines)
+  expect summary(listed.map(line => line[..])) == ["1|A|a|1", "1|B|b|{scene}"]
+}
+
+test "with no key name, a key's scene is the foreground's unless that's black" {
+  (back, name, scene) = ("1 A V K B {times}", "* FROM CLIP NAME: a", "* SCENE: 4")
+  expect summary([back, "1 B V K {times}", name, scene]) == ["1|A|a|-", "1|B||4"]
+  expect summary(["1 B V K {times}", back, name, scene]) == ["1|B||4", "1|A|a|-"]
+  expect summary([back, "1 BL V K {times}", name, scene]) == ["1|A|a|4"]
+}
+
+test "a key's name is ignored if only its background, or its sound, is keyed" {
+  lines = each(["1 A V K B {times}", ""], ["1 A V C {times}", "1 S A K 000 {times}"])
+  expect summary([lines[0], lines[1], "* KEY CLIP NAME: b"]) == ["1|A||-"]
+}
