@@ -296,3 +296,18 @@ test "a line's scene is reported if the edit list no longer gives it, whatever i
   expect resumed(Board.new(sample_corrections(), events), text)
     == ("0--", [:other_scene, :other_scene, :other_scene])
 }
+
+test "no scene that the program wrote is taken for a typed one" {
+  marks = ["", "'", "=", "-", "+", "@", ",", ";", `"`, " ", "\t", "0", "1"]
+  var events = List<Event>()
+  for first in marks {
+    for second in marks {
+      for third in marks[1..] {
+        events.push(sample_event(events.size, "A", "", first + second + third))
+      }
+    }
+  }
+
+  board = Board.new([], events)
+  expect_round_trip(board, board)
+}

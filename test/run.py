@@ -7,25 +7,27 @@ import csv
 import fcntl
 import os
 import pty
+import re
 import struct
 import subprocess
 import termios
 import time
+from pathlib import Path
 
 COUNT = 20_000
+COMMAND = [os.environ["PROGRAM"], "cut.edl", "grades.ccc", "--out", "out.csv"]
 
 
 def timecode(seconds):
     return f"{seconds // 3600:02}:{seconds // 60 % 60:02}:{seconds % 60:02}:00"
 
 
-def run(keys):
+def run(keys, *options, stderr=None):
     """Types the keys, which have to end with q, and returns the saved rows."""
     keyboard, terminal = pty.openpty()
     fcntl.ioctl(terminal, termios.TIOCSWINSZ, struct.pack("4H", 24, 80, 0, 0))
-    command = [os.environ["PROGRAM"], "cut.edl", "grades.ccc", "--out", "out.csv"]
     started = time.monotonic()
-    program = subprocess.Popen(command, stdin=terminal, stdout=terminal)
+    program = subprocess.Popen([*COMMAND, *options], stdin=terminal, stdout=terminal, stderr=stderr)
     os.close(terminal)
 
     screen = b""
@@ -75,3 +77,18 @@ rows = run(b"dy" + b"\tdyu" + b"q")
 del expected[COUNT]
 assert pairs(rows) == expected, pairs(rows)
 assert [row["grade"] for row in rows if row["status"].startswith("removed")] == ["a000_c000"]
+
+# Type a scene on every line. Each is named, with or without --drop-stale, and no work is lost.
+with open("out.csv", "w", newline="") as file:
+    writer = csv.DictWriter(file, rows[0].keys())
+    writer.writeheader()
+    writer.writerows(row | {"scene": "typed"} for row in rows)
+
+typed = Path("out.csv").read_bytes()
+every_line = [str(line) for line in range(2, len(rows) + 2)]
+stopped = subprocess.run(COMMAND, capture_output=True, text=True)
+assert stopped.returncode == 1 and Path("out.csv").read_bytes() == typed
+assert re.findall(r"line (\d+): its scene cell", stopped.stderr) == every_line
+with open("messages", "w") as messages:
+    assert run(b"q", "--drop-stale", stderr=messages) == rows
+assert re.findall(r"line (\d+): its scene cell", Path("messages").read_text()) == every_line
