@@ -1,13 +1,7 @@
 # Notes
 
 ## Open questions
-- **Where does an event's scene come from?** An EDL has no field for it. For now it's a `* SCENE:` comment, or else the number of a slate-style clip name such as `12A-3`. No grade can be shared across an event that has neither.
-- **Is 12A part of scene 12?** In a clip name, yes: the letter is taken as a setup. A `* SCENE:` comment is taken as it's written, so there 12A and 12 differ.
-- **Should marking a grade as shared attach it to the whole scene?** For now it doesn't, since a wrong grade costs more than a key press. One more key attaches it to the scene's ungraded events.
-- **What form should the paired list take?** For now it's one CSV file, with the unmatched grades and events below the pairs. No EDL is written.
-- **Which clip names are slates?** `27-01-07`, `5D_01` and `101_12_3` give scenes 27, 5 and 101, though they may be a date, a camera and an episode, and `f` trusts that. The alternative is to take scenes only from `* SCENE:` comments.
-- **Is a link to a grade file a second copy of its grades?** For now it is, if it has a name of its own. So `*.ccc` over day3.ccc and a link latest.ccc lets one unshared grade go on two events. The alternative is to read it once, unless the grade goes by the file's name.
-- **Should `--drop-stale` end a share when it drops all of the grade's pairings?** For now the grade stays shared, so `f` can fill the recut scene. If the recut renumbered the scenes, that would be the wrong scene.
+None.
 
 ## Rules that must always hold
 1. A grade is attached to at most one event, unless I marked it as shared.
@@ -22,12 +16,15 @@
 ## Other rules
 Reading
 - Sound-only events, black, and lines with no length (the outgoing side of a dissolve) aren't listed or written out. An event that's listed twice, with the same number, names and timecodes, counts once, with the first scene that's given for it. So does a line that's repeated at once, unless it has a clip name of its own.
+- An event's scene is its `* SCENE:` comment, or else the number of a slate-style clip name. No grade can be shared across an event that has neither.
+- In a clip name, 12A is in scene 12, since the letter is a setup. A comment is taken as it's written, so there 12A and 12 differ.
+- `27-01-07`, `5D_01` and `101_12_3` count as slates, and give scenes 27, 5 and 101.
 - In a dissolve or a wipe, a `* SCENE:` comment between the two clip names is the outgoing clip's. Anywhere else it's the incoming clip's.
 - `* KEY CLIP NAME:` names a key's foreground, which is the latest `K`, `K O` or `KO` picture line above it in its event. With no such line it's ignored. `* FROM CLIP NAME:` names the background, whichever line comes first.
 - In a key, a `* SCENE:` comment between the two names is the background's. Anywhere else it's the foreground's, unless that's black and has no name. If each line has its own comments just below it, a scene is that line's.
 - A clip name that starts with a date, such as `07.01.2027` or `2027-01-07`, gives no scene.
 - A line that starts with a digit and isn't an event stops the program, as does a grade file that's damaged or has no grade. A grade with two different slopes, offsets, powers or saturations is damaged. So is one whose SOPNode or SatNode has numbers under another name, such as `<slope>`, unless they're a description.
-- A grade file that's named twice is read once, however its folder is spelled. Files with one name in different folders are all read, and so is a link with a name of its own.
+- A grade file that's named twice is read once, however its folder is spelled. Files with one name in different folders are all read, and so is a link with a name of its own. That's a second copy of its grades, and each copy can go on an event.
 - A file is read as UTF-8, or else as Latin-1. UTF-16 isn't supported.
 - A grade with no id goes by its MediaRef's file name, or else by its own file's name. A MediaRef is read only beside its grade, and if several share a parent, the last names all of its grades that have no id. A ColorCorrectionRef isn't a grade of its own.
 - A missing slope, offset, power or saturation is neutral. The others are written out with the digits that they came with.
@@ -38,12 +35,15 @@ Pairing
 - With nothing typed, the picker lists every event that the grade may go on, led by those that match its identifier. Nothing is ever paired automatically.
 - Pairing an unshared grade again moves it. Replacing another grade, and removing anything, ask first.
 - A paired grade is shared across its event's scene. For an unpaired one, the editor picks an event to name the scene.
+- Sharing a grade attaches it to nothing by itself. `f` does that.
 - A grade that's on several events can't stop being shared. A shared grade with no event counts as unmatched.
 - Undo goes back to the start of the run. To bring back something that an earlier run removed, delete its row from the CSV in a text editor.
 
 Saving and resuming
+- The results are one CSV file, with the unmatched grades and events below the pairs. No EDL is written.
 - A saved event is recognized by its number, reel, clip and timecodes, and a saved grade by its identifier, values and occurrence. So a recut event or a revised grade has to be paired again.
 - An unmatched row with no share is dropped silently once its grade or event has left the inputs. Any other row is then stale.
+- `--drop-stale` keeps a grade's share even if it drops all of its pairings, and even if the scenes were renumbered.
 - If some of several identical grades leave the inputs, the removed ones count as the first to go, and their lines are stale. The rest are numbered anew, so a pairing of theirs may be stale.
 - A cell that holds only a space counts as filled. A `scene` isn't checked if its event has left the inputs, so on an unmatched row it's dropped with the row.
 - If rows of an edited CSV conflict, the later one counts as stale. A file with other columns is refused, even with `--drop-stale`.

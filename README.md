@@ -19,7 +19,9 @@ It reads one CMX 3600 EDL, and any number of ASC CDL files (.cdl, .ccc or .cc). 
 | `u` | Undo |
 | `q` | Quit |
 
-An event's scene comes from a `* SCENE: 12` comment in the EDL, or else from a clip name that starts with a slate, such as `12A-3`.
+An event's scene comes from a `* SCENE: 12` comment in the EDL, or else from a clip name that starts with a slate, such as `12A-3`. **Other names can look like slates:** `101_12_3` gives scene 101, even if that's an episode, and `f` trusts it. A `* SCENE:` comment overrides the name.
+
+A key is two events. `* FROM CLIP NAME:` names its background and `* KEY CLIP NAME:` its foreground. A `* SCENE:` comment between the two names is the background's, and anywhere else the foreground's.
 
 ## The results
 The `--out` file is a CSV with a row for each pair, then each unmatched grade and event, and then whatever you removed. Its `status` column says which. It's saved a quarter of a second after a change, unless Ctrl-Z suspends the program first, and again on the way out. The input files are never changed.
@@ -70,4 +72,4 @@ These would also hold if every line or save were refused, so it's only tested th
 The program can write only the `--out` file, by the limits in package.stet. Pairing, sharing and removing check that their grade or event is still there. If a bug breaks that, the key is undone and an error is shown.
 
 ## The tests
-They compare pairing and undo with a plain model, and try generated cuts, grade files, reports and keys. They also include failing disks, power cuts, two runs on one file and a cut of 20,000 events. All of their inputs were written for them, and none is a real tool's export.
+They compare pairing and undo with a plain model, and try generated cuts, grade files, reports, typed cells and key presses. They also include failing disks, power cuts, two runs on one file and a cut of 20,000 events. All of their inputs were written for them, and none is a real tool's export.

@@ -16,7 +16,8 @@ pub type Results {
 
 // Puts the file's work back on a new board. A missing file has none.
 pub fn Results.open(file: cli.File, edit board: Board, drops_stale: Bool) -> Results {
-  // The run goes on only if every line has been put back, or the editor has said to drop the rest.
+  // The run goes on only if nothing in the file would be lost, or the editor has said to drop the
+  // rest.
   claim if succeeds {
     any resume.restore(_, _) returned stale { stale.is_empty() or drops_stale }
   }
