@@ -26,7 +26,7 @@ A key is two events. `* FROM CLIP NAME:` names its background and `* KEY CLIP NA
 ## The results
 The `--out` file is a CSV with a row for each pair, then each unmatched grade and event, and then whatever you removed. Its `status` column says which. It's saved a quarter of a second after a change, unless Ctrl-Z suspends the program first, and again on the way out. The input files are never changed.
 
-Run the same command again to carry on. If the inputs have changed so that a saved pairing, share or removal no longer fits, the program names its line and stops. Add `--drop-stale` to go on without those lines.
+Run the same command again to carry on. If the inputs have changed so that a saved pairing, share or removal no longer fits, the program names its line, changes nothing and exits with 1. Add `--drop-stale` to go on without those lines. They're still named.
 
 ### Editing the CSV
 **Open only a copy in a spreadsheet.** Saving from one can turn 001 into 1, and the program can't tell that from a changed event.
@@ -60,13 +60,13 @@ The rest of reading is only tested: parsing the files, passing on all that they 
 **The picker.** With nothing typed, the ranking has every event that the grade may go on, and otherwise every one of those that matches. Each is there once. A higher score comes first, and in a tie an event with no grade does. Which names match, their scores, the order of any other tie, the highlights and the screen are only tested.
 
 **Saving and resuming.**
-- Resuming puts each saved pairing, share and removal back or reports its line as stale, for some other reason than a typed cell. It makes no pairing up.
-- Resuming reports each `scene` that differs from its event's, and each cell that was found filled on a side that its line doesn't have.
+- Resuming puts each saved pairing, share and removal back or reports its line as stale. A report of a typed cell doesn't count as that. It makes no pairing up.
+- Resuming reports each filled `scene` that differs from its event's, and each cell that was found filled on a side that its line doesn't have.
 - Without `--drop-stale`, anything that's reported refuses the resume.
 - A save asks to replace the file only if it's missing, is empty, or still holds what this run read or wrote. Nothing else in the program writes a file.
 - A run that ends without an error has saved once more after its screen closed.
 
-These would also hold if every line or save were refused, so it's only tested that good ones go through. So are reading the CSV and finding its filled cells, printing what's reported, which of several identical grades counts as having left, that no share or removal is made up, when the program autosaves, and that each save is given the latest work. Comparing and replacing the file is left to Stet's library, which can miss another program's write at that same instant.
+These would also hold if every line or save were refused, so it's only tested that good ones go through. So are reading the CSV and finding its filled cells, printing what's reported, which of several identical grades counts as having left, that no share or removal is made up, the share that a removed grade had, when the program autosaves, and that each save is given the latest work. Comparing and replacing the file is left to Stet's library, which can miss another program's write at that same instant.
 
 ## What's checked as it runs
 The program can write only the `--out` file, by the limits in package.stet. Pairing, sharing and removing check that their grade or event is still there. If a bug breaks that, the key is undone and an error is shown.
