@@ -1,7 +1,7 @@
 # Notes
 
 ## Open questions
-None.
+- Should an edit list that mixes encodings get a graded list? If its names are in UTF-8 and its only Latin-1 is in old grade comments, leaving those out changes how the names are read, and the CSV wouldn't resume on the copy. For now rule 10 wins, and `--graded` stops before the screen opens.
 
 ## Rules that must always hold
 1. A grade is attached to at most one event, unless I marked it as shared.
@@ -12,10 +12,13 @@ None.
 6. Every grade and event that I kept is written out, either as paired or as unmatched, and never as both.
 7. The work that I saved is never overwritten or dropped without my say. A run drops a pairing, a share, a removal or a typed cell only if I give `--drop-stale`, and even then it names each such line. A typed cell is a grade cell on an event's line, an event cell on a grade's line, or a `scene` that isn't the one that the EDL gives that event.
 8. A CSV that the program wrote opens without complaint on the same inputs.
+9. In the graded list, each paired event has just the grade that the CSV gives it, and nothing else has a grade.
+10. The graded list is the same cut. Only grade comments differ, and the same CSV resumes on it without complaint.
+11. Writing the graded list never changes an input, the CSV or any unrelated file.
 
 ## Other rules
 Reading
-- Sound-only events, black, and lines with no length (the outgoing side of a dissolve) aren't listed or written out. An event that's listed twice, with the same number, names and timecodes, counts once, with the first scene that's given for it. So does a line that's repeated at once, unless it has a clip name of its own.
+- Sound-only events, black, and lines with no length (the outgoing side of a dissolve) aren't listed or written to the CSV. An event that's listed twice, with the same number, names and timecodes, counts once, with the first scene that's given for it. So does a line that's repeated at once, unless it has a clip name of its own.
 - An event's scene is its `* SCENE:` comment, or else the number of a slate-style clip name. No grade can be shared across an event that has neither.
 - In a clip name, 12A is in scene 12, since the letter is a setup. A comment is taken as it's written, so there 12A and 12 differ.
 - `27-01-07`, `5D_01` and `101_12_3` count as slates, and give scenes 27, 5 and 101.
@@ -40,7 +43,7 @@ Pairing
 - Undo goes back to the start of the run. To bring back something that an earlier run removed, delete its row from the CSV in a text editor.
 
 Saving and resuming
-- The results are one CSV file, with the unmatched grades and events below the pairs. No EDL is written.
+- The results are one CSV file, with the unmatched grades and events below the pairs.
 - A saved event is recognized by its number, reel, clip and timecodes, and a saved grade by its identifier, values and occurrence. So a recut event or a revised grade has to be paired again.
 - An unmatched row with no share is dropped silently once its grade or event has left the inputs. Any other row is then stale.
 - `--drop-stale` keeps a grade's share even if it drops all of its pairings, and even if the scenes were renumbered.
@@ -50,3 +53,14 @@ Saving and resuming
 - If something else writes the CSV during a run, saving stops until that file is moved away. Results that still can't be saved at the end are printed.
 - A name that a spreadsheet could run as a formula is written with a ' before it.
 - The exit code is 0 after `q`, 130 after Ctrl-C, 2 for a wrong command line and 1 for any other failure.
+
+The graded list
+- A grade is an `*ASC_SOP` and an `*ASC_SAT` line, below its event's line and above the next event line of any number or track. It follows the last comment or `M2` line that's kept there, or else the event's line.
+- A shared grade is written for each of its events, and an event that's listed twice or a line that's repeated gets its grade each time. Sound, black and lines with no length get none.
+- Identical lines that have different clip names take those names in order. If there are more lines than names, the first name has the extra lines.
+- An old grade comment begins `ASC_SOP`, `ASC_SAT` or `ASC_CC_XML`, in any case and with any spaces around its `*`. A byte-order mark that starts the file stays, even if its line goes.
+- The rest is copied byte for byte, from the list as it was when the run began. New lines end as its first line does, or with LF if that has no ending. A last line with no ending is given one only if a grade follows it.
+- FILE is never the edit list, a grade file or the CSV, by any spelling or link, even a link to a CSV that isn't there yet. Nor is it a folder, a pipe or a device. `--drop-stale` doesn't lift any check on FILE.
+- A copy of the same list may differ only in its grade comments, and in whether its last line has an ending. So one with other line endings, or in another encoding, isn't replaced.
+- FILE is checked before the screen opens, and again before it's written. That its folder is missing or can't be written is only found at the end. The run then exits with 1, with the CSV saved.
+- After writing, the run prints how many of the kept events are graded, and then how many old grade comments were left out, if any were. Ungraded events don't change the exit code.
