@@ -30,7 +30,23 @@ pub fn read_events(text: Str) -> List<Event> {
   // Saved work is found by an event's key, so two with the same one could swap pairings.
   claim if succeeds { result.all_distinct(event => event.key()) }
 
-  var shots = List<Event>(), group = Group {}
+  events = gradable_events(read_cut(text).shots)
+  if events.is_empty() { fail ReadError.no_events }
+  events
+}
+
+// Returns the key of the shot on each line that has picture, by the line's position from 0.
+pub fn read_line_keys(text: Str) -> Map<Size, List<Text>> {
+  cut = read_cut(text)
+  Map.of(cut.placements, placement => (placement.line, cut.shots[placement.shot].key()))
+}
+
+// Every shot in a list, and which of them is on each line that has picture.
+type Cut { shots: List<Event> = [], placements: List<Placement> = [] }
+type Placement { line: Size, shot: Size }
+
+fn read_cut(text: Str) -> Cut {
+  var cut = Cut {}, group = Group {}
   for index, raw_line in text.replace("\r\n", "\n").replace("\r", "\n").lines() {
     // Lists that have been joined may each start with a byte-order mark.
     line = unicode.trim(raw_line.trim_prefix("\u{feff}"))
@@ -38,15 +54,13 @@ pub fn read_events(text: Str) -> List<Event> {
       if parse_comment(comment) is some(parsed) { group.add_comment(parsed) }
     } else if line.get(0) is some('0'..='9') {
       parsed = parse_event(line) else fail ReadError.bad_event(index + 1)
-      if group.shots.last()?.number != parsed.event.number { shots.append(group.finish()) }
-      group.add(parsed)
+      if group.shots.last()?.number != parsed.event.number { group.finish(edit cut) }
+      group.add(parsed, index)
     }
   }
 
-  shots.append(group.finish())
-  events = gradable_events(shots)
-  if events.is_empty() { fail ReadError.no_events }
-  events
+  group.finish(edit cut)
+  cut
 }
 
 // Leaves out black, lines with no length, and repeats.
@@ -197,17 +211,24 @@ type Group {
   comments: List<Comment> = [],
   // The lines with picture that are just above those comments, and any repeats among them.
   lines: List<EventLine> = [],
-  repeats: List<Event> = [],
+  repeats: List<Repeat> = [],
+  runs: List<Run> = [],
   // The position of the foreground, if the latest shots are a key.
   foreground: Size? = none,
   // The position of the latest shot that isn't a foreground.
   background: Size? = none,
 }
 
-fn Group.add(edit self, line: EventLine) {
+// The positions of a picture line and its repeats, and of the shots that they turned out to be.
+type Run { lines: List<Size>, shots: List<Size> }
+type Repeat { event: Event, run: Size }
+
+fn Group.add(edit self, line: EventLine, position: Size) {
   if not @comments.is_empty() { @apply_comments() }
   if @lines.last() == line {
-    @repeats.push(line.event)
+    run = @runs.size - 1
+    @runs[run].lines.push(position)
+    @repeats.push(Repeat { event: line.event, run })
   } else if line.has_picture {
     if line.is_foreground() {
       @foreground = @shots.size
@@ -218,6 +239,7 @@ fn Group.add(edit self, line: EventLine) {
       if @lines.is_empty() { @foreground = none }
     }
 
+    @runs.push(Run { lines: [position], shots: [@shots.size] })
     @shots.push(line.event)
     @lines.push(line)
   }
@@ -228,10 +250,19 @@ fn Group.add_comment(edit self, take comment: Comment) {
   if comment.label is not :key_clip or @foreground is not none { @comments.push(comment) }
 }
 
-// Returns the shots with their names and scenes, and leaves the group empty.
-fn Group.finish(edit self) -> List<Event> {
+// Moves the shots to the cut, with their names and scenes, and leaves the group empty.
+fn Group.finish(edit self, edit cut: Cut) {
   @apply_comments()
-  replace(edit self, Group {}).shots
+  for run in @runs {
+    // The repeats that got no name of their own count as the first ones.
+    unnamed = run.lines.size - run.shots.size
+    for at, line in run.lines {
+      shot = cut.shots.size + run.shots[max(at - unnamed, 0)]
+      cut.placements.push(Placement { line, shot })
+    }
+  }
+
+  cut.shots.append(replace(edit self, Group {}).shots)
 }
 
 fn Group.apply_comments(edit self) {
@@ -254,7 +285,8 @@ fn Group.apply_comments(edit self) {
         @shots[at].clip = comment.value
       } else if repeats.pop() is some(repeat) {
         // A repeat with a name of its own may be another shot.
-        @shots.push(Event { ..repeat, clip: comment.value })
+        @runs[repeat.run].shots.push(@shots.size)
+        @shots.push(Event { ..repeat.event, clip: comment.value })
       }
 
       // With no transition in the picture, a second name belongs to a crossfade in the sound.

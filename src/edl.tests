@@ -435,3 +435,42 @@ test "a key's name is ignored if only its background, or its sound, is keyed" {
   lines = each(["1 A V K B {times}", ""], ["1 A V C {times}", "1 S A K 000 {times}"])
   expect summary([lines[0], lines[1], "* KEY CLIP NAME: b"]) == ["1|A||-"]
 }
+
+// Returns the position, reel and clip of each line that has picture.
+fn line_summary(lines: [Str]) -> List<Text> {
+  read_line_keys(lines.join("\n")).map((line, key) => "{line}|{key[1]}|{key[2]}")
+}
+
+test "each picture line is found with its shot, and a sound line that's like it isn't" {
+  expect line_summary([
+    "TITLE: REEL 1",
+    "1 A V C {times}",
+    "1 A A C {times}",
+    "* FROM CLIP NAME: a",
+    "",
+    "2 A V C {no_length}",
+    "2 B V D 030 {times}",
+    "* FROM CLIP NAME: a",
+    "* TO CLIP NAME: b",
+  ]) == ["1|A|a", "5|A|a", "6|B|b"]
+}
+
+test "identical lines take their names in order, and the first name has any extra lines" {
+  lines = List.filled(3, "1 A V C {times}")
+  names: List<Text> = ["* FROM CLIP NAME: a", "* FROM CLIP NAME: b", "* FROM CLIP NAME: c"]
+  (count, expected): (Size, List<Text>) = each(
+    (1, ["0|A|a", "1|A|a", "2|A|a"]),
+    (2, ["0|A|a", "1|A|a", "2|A|b"]),
+    (3, ["0|A|a", "1|A|b", "2|A|c"]),
+  )
+  named = lines + names[..count]
+  expect line_summary(named.map(line => line[..])) == expected
+}
+
+test "every event is on a line, and a repeat is the same shot" (layouts: List<Layout>) {
+  (lines, _) = laid_out(layouts.first_items(4))
+  doubled = lines.flat_map(line => List.filled(if line.starts_with("*") { 1 } else { 2 }, line))
+  keys = read_line_keys(lines.join("\n")).values()
+  expect read_events(lines.join("\n")).all(event => keys.has(event.key()))
+  expect read_line_keys(doubled.join("\n")).values() == keys.flat_map(key => List.filled(2, key))
+}
