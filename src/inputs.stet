@@ -45,8 +45,9 @@ fn read_grade_file(file: cli.File) -> GradeFile {
   }
 }
 
-// Older editing systems write Latin-1.
 fn read_text(file: cli.File) -> Text {
-  bytes = io.read(file.path()) catch e { fail Failure { message: "{e}" } }
-  bytes.utf8() else Text.from_latin1(bytes)
+  decode(io.read(file.path()) catch e { fail Failure { message: "{e}" } })
 }
+
+// Older editing systems write Latin-1.
+pub fn decode(bytes: [u8]) -> Text { bytes.utf8() else Text.from_latin1(bytes) }

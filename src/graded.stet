@@ -1,0 +1,65 @@
+// Makes the graded copy of an edit list. It works on bytes, so that nothing else is changed.
+import unicode
+import ./inputs { decode }
+
+// An edit list as it was read.
+pub type EditList {
+  // A byte-order mark belongs to the file, so it stays even if the first line goes.
+  mark: List<u8>,
+  lines: List<Line>,
+}
+
+// Only the last line may have an empty ending.
+type Line { text: List<u8>, ending: List<u8>, kind: Kind }
+
+// A note is any other comment, or an M2 line.
+type Kind = event | old_grade | note | other
+
+const byte_order_mark = "\u{feff}"
+const line_breaks = ascii_set("\r\n")
+const grade_labels: List<Text> = ["ASC_SOP", "ASC_SAT", "ASC_CC_XML"]
+
+pub fn EditList.new(bytes: [u8]) -> EditList {
+  mark_size = if bytes.starts_with(byte_order_mark) { byte_order_mark.size } else { 0 }
+  EditList { mark: copy bytes[..mark_size], lines: split_lines(bytes[mark_size..]) }
+}
+
+// A line ends with CR LF, LF or CR, as it does when the events are read.
+fn split_lines(bytes: [u8]) -> List<Line> {
+  var lines = List<Line>(), start = 0
+  while start < bytes.size {
+    end = start + bytes[start..].find_in_or_end(line_breaks)
+    next = if bytes[end..].starts_with("\r\n") { end + 2 } else { min(end + 1, bytes.size) }
+    text = bytes[start..end]
+    lines.push(Line { text, ending: bytes[end..next], kind: kind_of(text) })
+    start = next
+  }
+
+  lines
+}
+
+fn kind_of(text: [u8]) -> Kind {
+  // Lists that have been joined may each start with a byte-order mark.
+  decoded = decode(text.replace(byte_order_mark, ""))
+  line = unicode.trim(decoded)
+  if line.strip_prefix("*") is some(comment) {
+    is_grade = grade_labels.any(label => unicode.trim(comment).starts_with_no_case_ascii(label))
+    return if is_grade { :old_grade } else { :note }
+  }
+
+  if line.get(0) is some('0'..='9') { return :event }
+  if line.words().first() == "M2" { :note } else { :other }
+}
+
+pub fn EditList.old_grade_count(self) -> Size { @lines.count(line => line.kind is :old_grade) }
+
+fn EditList.without_grades(self) -> List<u8> {
+  var bytes = copy @mark
+  for line in @lines {
+    if line.kind is :old_grade { continue }
+    bytes.extend(line.text)
+    bytes.extend(line.ending)
+  }
+
+  bytes
+}
