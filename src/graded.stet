@@ -1,5 +1,8 @@
 // Makes the graded copy of an edit list. It works on bytes, so that nothing else is changed.
 import unicode
+import ./board { Board }
+import ./cdl { Correction }
+import ./edl
 import ./inputs { decode }
 
 // An edit list as it was read.
@@ -51,14 +54,71 @@ fn kind_of(text: [u8]) -> Kind {
   if line.words().first() == "M2" { :note } else { :other }
 }
 
+// What the list's new lines end with.
+fn EditList.ending(self) -> List<u8> {
+  if @lines.first() is some(first) and not first.ending.is_empty() { first.ending } else { ['\n'] }
+}
+
 pub fn EditList.old_grade_count(self) -> Size { @lines.count(line => line.kind is :old_grade) }
 
-fn EditList.without_grades(self) -> List<u8> {
+// The key of the shot on each picture line, by the line's position.
+pub type LineKeys = Map<Size, List<Text>>
+
+// Returns the list with the board's grades in place of any that it had.
+pub fn EditList.with_grades(self, keys: LineKeys, board: Board) -> List<u8> {
+  @write(place_grades(@lines, keys, grades_by_event(board)))
+}
+
+fn EditList.without_grades(self) -> List<u8> { @write(Map()) }
+
+// Returns the grade of each paired event, by the event's key.
+fn grades_by_event(board: Board) -> Map<List<Text>, Correction> {
+  Map.of(
+    board.pairs(),
+    ((grade, event)) => (board.events.at(event).key(), board.grades.at(grade).correction),
+  )
+}
+
+// Returns the grades to write, each by the position of the line that it follows.
+fn place_grades(
+  lines: [Line],
+  keys: LineKeys,
+  grades: Map<List<Text>, Correction>,
+) -> Map<Size, Correction> {
+  var placed = Map<Size, Correction>()
+  for at, line in lines {
+    if line.kind is :event and keys.get(at) is some(key) and grades.get(key) is some(grade) {
+      placed[grade_position(lines, at)] = grade
+    }
+  }
+
+  placed
+}
+
+// Returns the last note between this event line and the next, or else the event line itself.
+fn grade_position(lines: [Line], event: Size) -> Size {
+  var position = event
+  for at in event + 1..lines.size {
+    match lines[at].kind {
+      :event => break
+      :note => position = at
+      :old_grade | :other => {}
+    }
+  }
+
+  position
+}
+
+fn EditList.write(self, placed: Map<Size, Correction>) -> List<u8> {
+  ending = @ending()
   var bytes = copy @mark
-  for line in @lines {
+  for at, line in @lines {
     if line.kind is :old_grade { continue }
     bytes.extend(line.text)
     bytes.extend(line.ending)
+    grade = placed.get(at) else continue
+    if line.ending.is_empty() { bytes.extend(ending) }
+    bytes.append(concat(["*ASC_SOP {grade.sop()}", ending, "*ASC_SAT {grade.saturation}", ending]))
   }
 
   bytes

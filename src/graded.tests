@@ -1,3 +1,6 @@
+import ./report
+import ./resume
+
 const times = "01:00:00:00 01:00:05:00 10:00:00:00 10:00:05:00"
 const shot = "001 A V C {times}"
 
@@ -34,4 +37,164 @@ test "whatever isn't a grade is copied byte for byte" (parts: List<List<u8>>) {
   bytes = parts.join(each("\n", "\r\n", "\r").bytes)
   if bytes.upper_ascii().contains("ASC_") { return }
   expect EditList.new(bytes).without_grades() == bytes
+}
+
+fn correction(number: Int) -> Correction {
+  Correction {
+    identifier: "grade{number}",
+    file: "day1.ccc",
+    offset: "-0.010 0 1e-3",
+    saturation: "{number}.50",
+  }
+}
+
+fn grade_lines(number: Int) -> List<Text> {
+  ["*ASC_SOP (1 1 1)(-0.010 0 1e-3)(1 1 1)", "*ASC_SAT {number}.50"]
+}
+
+// Returns a board with nothing paired, which has a grade for each event.
+fn board_for(bytes: [u8]) -> Board {
+  events = edl.read_events(decode(bytes)) catch e { panic("{e}") }
+  Board.new(List.filled_by(events.size, number => correction(number)), events)
+}
+
+fn pair_at(edit board: Board, at: Size) {
+  board.pair(board.grade_order[at], board.event_order[at]) catch _ { panic("nothing is shared") }
+}
+
+fn graded(bytes: [u8], board: Board) -> List<u8> {
+  keys = edl.read_line_keys(decode(bytes)) catch e { panic("{e}") }
+  EditList.new(bytes).with_grades(keys, board)
+}
+
+// Pairs every event with the grade that has its position.
+fn fully_graded(text: Str) -> Text {
+  var board = board_for(text)
+  for at in 0..board.event_order.size { pair_at(edit board, at) }
+  decode(graded(text, board))
+}
+
+test "new lines end as the first line does, whatever the others do" {
+  (first, other) = (each("\n", "\r\n", "\r"), each("\n", "\r\n", "\r"))
+  expect fully_graded("*ASC_SAT 2{first}{shot}{other}")
+    == "{shot}{other}{grade_lines(0).join(first)}{first}"
+}
+
+expect fully_graded(shot) == "{shot}\n{grade_lines(0).join("\n")}\n"
+
+test "a last line that isn't a note gets no ending" {
+  expect fully_graded("{shot}\r\n\x1a") == "{shot}\r\n{grade_lines(0).join("\r\n")}\r\n\x1a"
+}
+
+test "a grade stays above the first event of a list that was joined on" {
+  joined = "\u{feff}002 B V C {times}\n* FROM CLIP NAME: b\n"
+  expect fully_graded("{shot}\n{joined}")
+    == "{shot}\n{grade_lines(0).join("\n")}\n{joined}{grade_lines(1).join("\n")}\n"
+}
+
+table Filler | text: Str                        | is_note: Bool | is_kept: Bool {
+  comment    | "* SOURCE FILE: Mára.mov"        | true          | true
+  speed      | "M2   A      048.0 01:00:00:00"  | true          | true
+  old_sop    | "*ASC_SOP (2 2 2)(0 0 0)(2 2 2)" | false         | false
+  old_sat    | " * asc_sat 0.5"                 | false         | false
+  blank      | ""                               | false         | true
+  mode       | "FCM: NON-DROP FRAME"            | false         | true
+  unknown    | "M20 >>> SOURCE A"               | false         | true
+}
+
+type Edit = cut | repeated | dissolve | key | cut_with_sound | sound | black | first_again
+type Fate = paired | unmatched | removed
+data Entry { edit_kind: Edit, fates: (Fate, Fate), fillers: (List<Filler>, List<Filler>) }
+
+// Returns an entry's event lines, each with its event's position. New events start at `next`.
+fn event_lines(kind: Edit, number: Int, next: Size) -> List<(Text, Size?)> {
+  cut = "{number} A V C {times}"
+  match kind {
+    :cut => [(cut, next)]
+    :repeated => [(cut, next), (cut, next)]
+    :dissolve => [
+      ("{number} A V C 01:00:00:00 01:00:00:00 10:00:00:00 10:00:00:00", none),
+      ("{number} A V D 030 {times}", next),
+    ]
+    :key => [("{number} A V K B {times}", next), ("{number} B V K 000 {times}", next + 1)]
+    :cut_with_sound => [(cut, next), ("{number} A AA C {times}", none)]
+    :sound => [("{number} A AA C {times}", none)]
+    :black => [("{number} BL V C {times}", none)]
+    :first_again => [("0 A V C {times}", 0)]
+  }
+}
+
+// A drawn list, what becomes of each of its events, and the graded list that the ticket asks for.
+data Drawn { lines: List<Text> = [], fates: List<Fate> = [], expected: List<Text> = [] }
+
+fn draw(entries: [Entry]) -> Drawn {
+  var drawn = Drawn {}
+  for number, entry in entries {
+    kind = if number == 0 { Edit.cut } else { entry.edit_kind }
+    for side, (line, event) in event_lines(kind, number, drawn.fates.size) {
+      (fate, fillers) = if side == 0 {
+        (entry.fates.0, entry.fillers.0)
+      } else {
+        (entry.fates.1, entry.fillers.1)
+      }
+
+      if event == drawn.fates.size { drawn.fates.push(fate) }
+      drawn.lines.append([line] + fillers.map(filler => Text(filler.text)))
+
+      var kept = fillers.filter(filler => filler.is_kept), below = List<Text>()
+      while kept.last() is some(last) and not last.is_note {
+        below.insert(0, last.text)
+        _ = kept.pop()
+      }
+
+      drawn.expected.append([line] + kept.map(filler => Text(filler.text)))
+      if event is some(at) and drawn.fates[at] is :paired { drawn.expected.append(grade_lines(at)) }
+      drawn.expected.append(below)
+    }
+  }
+
+  drawn
+}
+
+table Ending | text: Str {
+  lf         | "\n"
+  cr_lf      | "\r\n"
+  cr         | "\r"
+}
+
+type Encoding = utf8 | marked_utf8 | latin1
+
+fn encode(lines: [Text], ending: Ending, encoding: Encoding) -> List<u8> {
+  bytes = (lines.join(ending.text) + ending.text).into_bytes()
+  match encoding {
+    :utf8 => bytes
+    :marked_utf8 => concat(["\u{feff}", bytes])
+    :latin1 => bytes.replace("á", [0xe1])
+  }
+}
+
+test "a drawn list gets just its pairs' grades, and the same report resumes on it" (
+  first: Entry,
+  rest: List<Entry>,
+  ending: Ending,
+  encoding: Encoding,
+) {
+  drawn = draw([first] + rest.first_items(6))
+  input = encode(drawn.lines, ending, encoding)
+  var board = board_for(input)
+  for at, fate in reverse drawn.fates {
+    match fate {
+      :paired => pair_at(edit board, at)
+      :unmatched => {}
+      :removed => board.remove_event(board.event_order[at])
+    }
+  }
+
+  output = graded(input, board)
+  expect output == encode(drawn.expected, ending, encoding)
+
+  saved = report.write_report(board)
+  var resumed = board_for(output)
+  expect resume.restore(edit resumed, report.read_report(saved)).is_empty()
+  expect report.write_report(resumed) == saved and graded(output, resumed) == output
 }
