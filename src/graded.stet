@@ -2,7 +2,7 @@
 import unicode
 import ./board { Board }
 import ./cdl { Correction }
-import ./edl
+import ./edl { Event }
 import ./inputs { decode }
 
 // An edit list as it was read.
@@ -122,4 +122,36 @@ fn EditList.write(self, placed: Map<Size, Correction>) -> List<u8> {
   }
 
   bytes
+}
+
+// True if the contents are this same list, with any grades or none.
+pub fn EditList.is_copied_in(self, contents: [u8]) -> Bool {
+  own = @without_grades()
+  var other = EditList.new(contents)
+  if is_same_but_for_last_ending(own, other.without_grades()) { return true }
+  if @ending() != "\r".bytes { return false }
+
+  // In a list with mixed endings, a grade's CR may have run into the LF of a blank line.
+  for edit line in other.lines {
+    if line.kind is :old_grade and line.ending == "\r\n".bytes {
+      line = Line { text: [], ending: ['\n'], kind: :other }
+    }
+  }
+
+  is_same_but_for_last_ending(own, other.without_grades())
+}
+
+// A last line that had no ending is given one when a grade follows it.
+fn is_same_but_for_last_ending(a: [u8], b: [u8]) -> Bool {
+  shorter = if a.size < b.size { a } else { b }
+  longer = if a.size < b.size { b } else { a }
+  extra = longer.strip_prefix(shorter) else return false
+  extra.is_empty()
+    or (extra.utf8() is some("\n" | "\r\n" | "\r") and shorter.last() is not some('\r' | '\n'))
+}
+
+// False if leaving out the old grades would change the events that are read, as it can when they
+// have the list's only Latin-1.
+pub fn EditList.reads_the_same_without_grades(self, events: [Event]) -> Bool {
+  (edl.read_events(decode(@without_grades())) catch _ { return false }) == events
 }

@@ -192,9 +192,55 @@ test "a drawn list gets just its pairs' grades, and the same report resumes on i
 
   output = graded(input, board)
   expect output == encode(drawn.expected, ending, encoding)
+  expect EditList.new(input).is_copied_in(output) and EditList.new(output).is_copied_in(input)
 
   saved = report.write_report(board)
   var resumed = board_for(output)
   expect resume.restore(edit resumed, report.read_report(saved)).is_empty()
   expect report.write_report(resumed) == saved and graded(output, resumed) == output
+}
+
+test "a copy may have an ending that the last line lacked, or lack the one that it had" {
+  ended = shot + each("\n", "\r\n", "\r") + each("", "*ASC_SAT 1", "*ASC_SAT 1\n")
+  expect EditList.new(shot).is_copied_in(ended) and EditList.new(ended).is_copied_in(shot)
+}
+
+test "a list that differs in more than its grades isn't a copy" {
+  text = "TITLE: Mára\n{shot}\n* FROM CLIP NAME: a\n"
+  other = each(
+    text.replace("10:00:05:00", "10:00:05:01"),
+    text.replace("\n", "\r\n"),
+    text.replace("a\n", "a \n"),
+    text.replace("* FROM CLIP NAME: a\n", ""),
+    text + "\n",
+    text + "* my notes\n",
+    "\u{feff}" + text,
+    "*ASC_SAT 1\n",
+  )
+  expect not EditList.new(text).is_copied_in(other) and not EditList.new(other).is_copied_in(text)
+  expect not EditList.new(text).is_copied_in(text.bytes.replace("á", [0xe1]))
+}
+
+test "a grade that ends with CR may be just above a blank line that ends with LF" {
+  text = "TITLE: A\r{shot}\n\n002 B V C {times}\n"
+  expect EditList.new(text).is_copied_in(fully_graded(text))
+}
+
+test "a list knows its own graded copy, however its endings are mixed" (
+  fillers: List<(Filler, Ending, Bool)>,
+) {
+  var text = "TITLE: A{each(Ending.all).text}{shot}"
+  for number, (filler, ending, is_event) in fillers {
+    text.add(ending.text + if is_event { "{number} A V C {times}" } else { filler.text })
+  }
+
+  expect EditList.new(text).is_copied_in(text)
+    and EditList.new(text).is_copied_in(fully_graded(text))
+}
+
+test "a list reads differently without its old grades if they have its only Latin-1" {
+  (name, is_same): (Str, Bool) = each(("Mara", true), ("Mára", false))
+  bytes = concat(["{shot}\n* FROM CLIP NAME: {name}\n*ASC_CC_XML caf", [0xe9]])
+  events = edl.read_events(decode(bytes))
+  expect EditList.new(bytes).reads_the_same_without_grades(events) == is_same
 }
