@@ -8,9 +8,8 @@ import ./edl
 // Why the program can't start or finish, as it's told to the user.
 pub data Failure { message: LogLine }
 
-pub fn load_board(edit_list: cli.File, grade_files: [cli.File]) -> Board {
-  edit_text = read_text(edit_list)
-  events = edl.read_events(edit_text) catch e {
+pub fn load_board(edit_list: cli.File, edit_bytes: [u8], grade_files: [cli.File]) -> Board {
+  events = edl.read_events(decode(edit_bytes)) catch e {
     fail Failure { message: "can't read the edit list {edit_list}: {e}" }
   }
 
@@ -40,13 +39,13 @@ fn read_grade_file(file: cli.File) -> GradeFile {
   stat = io.stat(file.path()) catch e { fail Failure { message: "{e}" } }
   GradeFile {
     name: after_folder else whole,
-    document: read_text(file),
+    document: decode(read_bytes(file)),
     device_and_inode: stat.map(found => (found.device, found.inode)),
   }
 }
 
-fn read_text(file: cli.File) -> Text {
-  decode(io.read(file.path()) catch e { fail Failure { message: "{e}" } })
+pub fn read_bytes(file: cli.File) -> List<u8> {
+  io.read(file.path()) catch e { fail Failure { message: "{e}" } }
 }
 
 // Older editing systems write Latin-1.

@@ -1,4 +1,4 @@
-// gradematch EDL GRADES... --out FILE
+// gradematch EDL GRADES... --out FILE [--graded FILE]
 //
 // Pairs a colorist's grades with the events of an edit list. The results are saved in FILE as they
 // change, and if FILE is already there, the work carries on from it.
@@ -9,6 +9,7 @@ import screen_io { ScreenIo }
 import terminal
 import extra/term_ui as ui
 import ./app { App }
+import ./graded_file { GradedFile, OtherFiles }
 import ./inputs { Failure }
 import ./report
 import ./results { Results }
@@ -19,17 +20,22 @@ data Options {
   edit_list: cli.File,
   grades: GradeFiles,
   out: cli.File,      // save the results in this CSV file, and resume from it
+  graded: cli.File?,  // on quitting, write a copy of the edit list with the grades in it
   drops_stale: Bool,  // drop saved work and typed cells that don't fit the inputs
 }
 
 type GradeFiles = List<cli.File> where it.size > 0
 
 Options is cli.Cli {
-  edit_list as "EDL", grades as "GRADES", out as "-o --out FILE", drops_stale as "--drop-stale"
+  edit_list as "EDL",
+  grades as "GRADES",
+  out as "-o --out FILE",
+  graded as "--graded FILE",
+  drops_stale as "--drop-stale"
 }
 
-// The results are the only file that's written, and `Results.save` is the only way to write it.
-claim never uses files except [files.read, Results.save]
+// Only the results and the graded list are written, and each has just one way to write it.
+claim never uses files except [files.read, Results.save, GradedFile.save]
 
 // How long the program has to finish after a signal such as SIGTERM.
 const time_to_stop = 5s
@@ -63,7 +69,10 @@ fn run(options: Options) -> ui.Ending {
     after ui.run returned _ { Results.save returned _ }
   }
 
-  var board = inputs.load_board(options.edit_list, options.grades)
+  edit_bytes = inputs.read_bytes(options.edit_list)
+  var board = inputs.load_board(options.edit_list, edit_bytes, options.grades)
+  others = OtherFiles { edit_list: options.edit_list, grades: options.grades, results: options.out }
+  graded = options.graded.map(file => GradedFile.open(file, others, edit_bytes))
   results = Results.open(options.out, edit board, options.drops_stale)
   var state = State { app: App.new(board), results }
   path = options.out.path()
@@ -93,6 +102,7 @@ fn run(options: Options) -> ui.Ending {
     fail Failure { message: "can't save the results, so they're printed above: {e}" }
   }
 
+  if ending is :quit and graded is some(file) { file.save(state.app.board()) }
   ending
 }
 

@@ -452,3 +452,92 @@ test "a key's name under a plain cut is ignored" with scenarios {
     expect events.size == 8 and events[0] == "001|12-1 Kitchen wide|12"
   })
 }
+
+const graded_arguments = "--out o.csv --graded g.edl reel1.edl grades.ccc"
+const down = "\x1b[B"
+
+// These pair a001c0 with 001, the first A002C with 005 and dji0042 with 007.
+const three_pairs = "\rwide\r{down}\rstreet\r{down}\rharbor\r"
+
+const a001c0 = "*ASC_SOP (1.06 1.00 0.93)(0.004 0.000 -0.006)(0.98 1.00 1.03)\n*ASC_SAT 0.95\n"
+const b001_tom = "*ASC_SOP (1.10 1.02 0.94)(0.002 0.000 -0.004)(0.97 1.00 1.02)\n*ASC_SAT 0.95\n"
+const a002c = "*ASC_SOP (0.88 0.96 1.12)(-0.010 -0.004 0.008)(1.05 1.02 0.97)\n*ASC_SAT 0.80\n"
+const dji0042 = "*ASC_SOP (1.02 1.01 1.00)(0.000 0.000 0.003)(1.00 1.00 0.99)\n*ASC_SAT 1.10\n"
+
+// Returns the list with each text below the line that has its number.
+fn with_below(list: [u8], additions: [(Int, Str)]) -> Text {
+  var text = ""
+  for at, line in list.utf8_lossy().lines() {
+    text.add("{line}\n")
+    for (number, addition) in additions {
+      if number == at + 1 { text.add(addition) }
+    }
+  }
+
+  text
+}
+
+test "quitting writes the graded list, and the same CSV carries on from that" with scenarios {
+  with_example(() => {
+    expect run_keys(graded_arguments, three_pairs) == "gradematch: g.edl: 3 of 8 events graded\n"
+    expect read_file("g.edl") == with_below(edit_list, [(5, a001c0), (15, a002c), (20, dji0042)])
+
+    message = run_keys("--out o.csv --graded h.edl g.edl grades.ccc", "\t{down.repeat(6)}x")
+    expect message.lines() == [
+      "gradematch: h.edl: 2 of 8 events graded",
+      "gradematch: h.edl: old grade comments left out: 6",
+    ]
+    expect read_file("h.edl") == with_below(edit_list, [(5, a001c0), (15, a002c)])
+  })
+}
+
+test "a shared grade is written for each of its events, but not for a removed one" with scenarios {
+  with_example(() => {
+    message = run_keys(graded_arguments, "\rwide\r\x1b[Asf\t{down.repeat(2)}dy")
+    expect message == "gradematch: g.edl: 3 of 7 events graded\n"
+    expect read_file("g.edl") == with_below(edit_list, [(5, a001c0), (7, a001c0), (11, a001c0)])
+    expect run_keys(graded_arguments, "x") == "gradematch: g.edl: 0 of 7 events graded\n"
+    expect read_file("g.edl") == edit_list.utf8()
+  })
+}
+
+test "each side of a key and each listing of an event is graded, and old grades go" with scenarios {
+  with_example(() => {
+    list = """
+      001  A001C003 V  K B      09:12:04:10 09:12:10:10 01:00:00:00 01:00:06:00
+      001  B001C004 V  K    000 09:58:11:02 09:58:17:02 01:00:00:00 01:00:06:00
+      * FROM CLIP NAME: 12-1 Kitchen wide
+      * KEY CLIP NAME: 14-2 Screen insert
+      002  DJI_0042 V  C        00:01:12:00 00:01:21:00 01:00:06:00 01:00:15:00
+      * asc_sat 0.5
+      M2   DJI_0042       048.0 00:01:12:00
+
+      FCM: NON-DROP FRAME
+      003  SCORE    AA C        00:00:00:00 00:00:15:00 01:00:00:00 01:00:15:00
+      *ASC_CC_XML dailies_7
+      002  DJI_0042 V  C        00:01:12:00 00:01:21:00 01:00:06:00 01:00:15:00
+      """
+    write_file("reel1.edl", list)
+    message = run_keys(graded_arguments, "\rwide\r\rinsert\r{down.repeat(2)}\rdji\r")
+    expect message.lines() == [
+      "gradematch: g.edl: 3 of 3 events graded",
+      "gradematch: g.edl: old grade comments left out: 2",
+    ]
+    expected = with_below(list, [(1, a001c0), (4, b001_tom), (7, dji0042), (12, dji0042)])
+    expect read_file("g.edl")
+      == expected.replace("* asc_sat 0.5\n", "").replace("*ASC_CC_XML dailies_7\n", "")
+  })
+}
+
+test "a Latin-1 list keeps its bytes, and its last line is ended only for a grade" with scenarios {
+  with_example(() => {
+    list = edit_list.lines()[..7].join("\r\n".bytes).replace("Mara", ['M', 0xe1, 'r', 'a'])
+    write_file("reel1.edl", list)
+    write_file("grades.ccc", `<ColorCorrection id="flat"/>`)
+    _ = run_keys(graded_arguments, "\rclose\r")
+    expect scenarios.read_file_bytes("g.edl")
+      == concat([list, "\r\n*ASC_SOP (1 1 1)(0 0 0)(1 1 1)\r\n*ASC_SAT 1\r\n"])
+    expect run_keys(graded_arguments, "x") == "gradematch: g.edl: 0 of 2 events graded\n"
+    expect scenarios.read_file_bytes("g.edl") == list
+  })
+}
