@@ -81,7 +81,9 @@ fn GradedFile.check(self) -> Snapshot {
 
 // True if saves to the two paths would go to one file, even if it isn't there yet.
 fn is_same_output(first: Path, second: Path) -> Bool {
-  if io.exists(first) or io.exists(second) { return io.is_same_file(first, second) }
+  if io.stat(first) is not none or io.stat(second) is not none {
+    return io.is_same_file(first, second)
+  }
 
   // `is_within` doesn't follow a link to a missing file, but a save does.
   (a, b) = (file_details.resolve_link(first), file_details.resolve_link(second))

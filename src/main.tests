@@ -541,3 +541,168 @@ test "a Latin-1 list keeps its bytes, and its last line is ended only for a grad
     expect scenarios.read_file_bytes("g.edl") == list
   })
 }
+
+fn link(target: Path, at: Path) {
+  main_host().run_function(() => file_details.make_symlink(target, at) catch e { panic("{e}") })
+}
+
+fn all_files() -> Map<Text, List<u8>> { main_host().edit_disk(disk => disk.files) }
+
+// Returns what the program says as it stops before its screen, with no file made or changed.
+fn early_stop(command: Str) -> Text {
+  before = all_files()
+  process = start_command(command, has_terminal: true)
+  expect process.wait_for_exit(1m) == 1 and not process.terminal_output().contains("Grades:")
+  expect all_files() == before
+  process.stderr()
+}
+
+test "the graded list is never an input, the CSV or another cut" with scenarios {
+  with_example(() => {
+    write_file("reel2.edl", edit_list.replace("09:12:04:10", "09:12:04:11"))
+    main_host().edit_disk(disk => disk.files["day1/notes"] = [])
+    link("reel1.edl", "link.edl")
+    link("o.csv", "link.csv")
+    main_host().run_function(() => file_details.make_hard_link("reel1.edl", "hard.edl") catch e {
+      panic("{e}")
+    })
+
+    for (file, rest, reason) in [
+      ("./reel1.edl", "o.csv reel1.edl", "it's the edit list"),
+      ("link.edl", "o.csv reel1.edl", "it's the edit list"),
+      ("hard.edl", "o.csv reel1.edl", "it's the edit list"),
+      ("reel1.edl", "o.csv link.edl", "it's the edit list"),
+      ("grades.ccc", "o.csv reel1.edl", "it's a grade file"),
+      ("./o.csv", "o.csv reel1.edl", "it's the CSV"),
+      ("day1/../o.csv", "o.csv reel1.edl", "it's the CSV"),
+      ("link.csv", "o.csv reel1.edl", "it's the CSV"),
+      ("o.csv", "link.csv reel1.edl", "it's the CSV"),
+      ("reel2.edl", "o.csv reel1.edl", "it isn't empty or a copy of this edit list"),
+      ("day1", "o.csv reel1.edl", "it isn't a plain file"),
+    ] {
+      for option in ["", " --drop-stale"] {
+        expect early_stop("--graded {file} --out {rest} grades.ccc{option}")
+          .contains("{file}: {reason}")
+      }
+    }
+  })
+}
+
+test "an empty file is replaced by the graded list, unless it's the CSV" with scenarios {
+  with_example(() => {
+    write_file("o.csv", "")
+    expect early_stop("--graded ./o.csv --out o.csv reel1.edl grades.ccc").contains("it's the CSV")
+    write_file("g.edl", "")
+    _ = run_keys(graded_arguments)
+    expect read_file("g.edl") == edit_list.utf8()
+  })
+}
+
+test "a list isn't graded if the CSV wouldn't resume on the copy" with scenarios {
+  with_example(() => {
+    write_file("reel1.edl", concat([edit_list.replace("Mara", "Mára"), "*ASC_CC_XML caf", [0xe9]]))
+    expect early_stop(graded_arguments).contains("g.edl: the edit list mixes encodings")
+    expect run_keys(arguments) == ""
+  })
+}
+
+test "Ctrl-C and a stale CSV leave the graded list alone" with scenarios {
+  with_example(() => {
+    _ = run_keys(graded_arguments, three_pairs)
+    before = read_file("g.edl")
+    process = start(graded_arguments)
+    process.type_text("x\x03")
+    expect process.wait_for_exit(1m) == 130 and process.stderr() == ""
+    saved = read_file("o.csv") else ""
+    expect saved.contains("\nunmatched event,001,") and read_file("g.edl") == before
+
+    write_file("o.csv", with_cell(saved, 2, "scene", "13"))
+    scenarios.remove_file("g.edl")
+    expect saved.lines()[1].starts_with(`"paired","005"`)
+    expect early_stop(graded_arguments).contains("o.csv line 2: its scene cell")
+  })
+}
+
+test "a signal, or a CSV that can't be saved, writes no graded list" with scenarios {
+  with_example(() => {
+    process = start(graded_arguments)
+    if each(true, false) {
+      process.signal(:term)
+      expect process.wait_for_exit(1m) == 143
+    } else {
+      write_file("o.csv", "my notes")
+      expect quit(process) == 1
+    }
+
+    expect read_file("g.edl") is none
+  })
+}
+
+test "the file is checked again at the end, and the list is copied as it began" with scenarios {
+  with_example(() => {
+    first = start(graded_arguments)
+    press(first, "\rwide\r", "Paired a001c0")
+    write_file("g.edl", "notes")
+    expect quit(first) == 1 and first.stderr().contains("g.edl: it isn't empty or a copy")
+    expect read_file("o.csv")?.contains(`"paired","001"`) == true and read_file("g.edl") == "notes"
+
+    scenarios.remove_file("g.edl")
+    second = start(graded_arguments)
+    write_file("reel1.edl", edit_list.replace("Gulls", "Terns"))
+    expect quit(second) == 0 and read_file("g.edl") == with_below(edit_list, [(5, a001c0)])
+  })
+}
+
+test "a link to the edit list that's made during the run is refused" with scenarios {
+  with_example(() => {
+    process = start(graded_arguments)
+    press(process, "\rwide\r", "Paired a001c0")
+    link("reel1.edl", "g.edl")
+    expect quit(process) == 1 and process.stderr().contains("g.edl: it's the edit list")
+    expect read_file("reel1.edl") == edit_list.utf8()
+  })
+}
+
+test "if the graded list can't be written, the CSV is still saved" with scenarios {
+  with_example(() => {
+    process = start("--graded lost/g.edl {arguments}")
+    process.type_text("\rwide\r")
+    expect quit(process) == 1 and saved_pairs() == ["001 a001c0"]
+    expect process.stderr().contains("can't write the graded list to lost/g.edl")
+    expect not process.stderr().contains("events graded")
+  })
+}
+
+test "whatever fails, the graded list is the old one, or the new one of a saved CSV"
+    with scenarios {
+  with_example(() => {
+    command = "--graded g.edl {arguments}"
+    _ = run_keys(command, "\rwide\r")
+    process = start(command)
+    var exit_code: Int? = none
+    simulate(() => {
+      process.type_text("n\r\rq")
+      exit_code = process.wait_for_exit(1m)
+    })
+
+    process.signal(:kill)
+    if read_file("g.edl") == with_below(edit_list, [(5, a001c0), (9, b001_tom)]) {
+      expect saved_pairs() == ["001 a001c0", "003 b001_TOM"]
+    } else {
+      expect exit_code != 0 and read_file("g.edl") == with_below(edit_list, [(5, a001c0)])
+    }
+  })
+}
+
+test "of two cuts that are graded into one file at once, only one is written" with scenarios {
+  with_example(() => {
+    recut = edit_list.replace("Gulls", "Terns")
+    write_file("reel2.edl", recut)
+    first = start(graded_arguments)
+    second = start("--out p.csv --graded g.edl reel2.edl grades.ccc")
+    first.type_text("q")
+    second.type_text("q")
+    outcome = (first.wait_for_exit(1m), second.wait_for_exit(1m), read_file("g.edl"))
+    expect outcome == (0, 1, edit_list.utf8()) or outcome == (1, 0, recut.utf8())
+  })
+}
