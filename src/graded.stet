@@ -29,8 +29,13 @@ pub fn EditList.new(bytes: [u8]) -> EditList {
 
 // A line ends with CR LF, LF or CR, as it does when the events are read.
 fn split_lines(bytes: [u8]) -> List<Line> {
+  claim result.flat_map(line => line.text + line.ending) == bytes
+
   var lines = List<Line>(), start = 0
   while start < bytes.size {
+    invariant 0 <= start <= bytes.size
+      and lines.flat_map(line => line.text + line.ending) == bytes[..start]
+
     end = start + bytes[start..].find_in_or_end(line_breaks)
     next = if bytes[end..].starts_with("\r\n") { end + 2 } else { min(end + 1, bytes.size) }
     text = bytes[start..end]
@@ -73,6 +78,18 @@ fn EditList.without_grades(self) -> List<u8> { @write(Map()) }
 
 // Returns the grade of each paired event, by the event's key.
 fn grades_by_event(board: Board) -> Map<List<Text>, Correction> {
+  claim every event in board.event_order {
+    board.grade_of(event) is none or result.has(board.events.at(event).key())
+  }
+
+  claim every key, correction in result {
+    any event in board.event_order {
+      board.events.at(event).key() == key
+        and board.grade_of(event) is some(grade)
+        and board.grades.at(grade).correction == correction
+    }
+  }
+
   Map.of(
     board.pairs(),
     ((grade, event)) => (board.events.at(event).key(), board.grades.at(grade).correction),
@@ -85,8 +102,37 @@ fn place_grades(
   keys: LineKeys,
   grades: Map<List<Text>, Correction>,
 ) -> Map<Size, Correction> {
+  // Each line of a paired event gets its grade.
+  claim every event, line in lines {
+    if line.kind is :event and grade_on(event, keys, grades) is some(grade) {
+      result.get(grade_position(lines, event)) == grade
+    }
+  }
+
+  // A conform gives each grade to the nearest event line above it. That's always the grade's own.
+  claim every at, grade in result {
+    any event, line in lines {
+      line.kind is :event and is_under(lines, event, at) and grade_on(event, keys, grades) == grade
+    }
+  }
+
+  // No event line has two grades under it.
+  claim every first, _ in result {
+    every second, _ in result { first == second or not is_under(lines, first, second) }
+  }
+
   var placed = Map<Size, Correction>()
   for at, line in lines {
+    invariant every position, _ in placed {
+      any event in 0..at {
+        lines[event].kind is :event and is_under(lines, event, position)
+      }
+    }
+
+    invariant every first, _ in placed {
+      every second, _ in placed { first == second or not is_under(lines, first, second) }
+    }
+
     if line.kind is :event and keys.get(at) is some(key) and grades.get(key) is some(grade) {
       placed[grade_position(lines, at)] = grade
     }
@@ -95,8 +141,24 @@ fn place_grades(
   placed
 }
 
+spec fn grade_on(line: Size, keys: LineKeys, grades: Map<List<Text>, Correction>) -> Correction? {
+  grades.get(try keys.get(line))
+}
+
+// True if going down from `top` to `at` meets no new event line.
+spec fn is_under(lines: [Line], top: Int, at: Int) -> Bool {
+  0 <= top <= at < lines.size
+    and every between in top + 1..=at { lines[between].kind is not :event }
+}
+
 // Returns the last note between this event line and the next, or else the event line itself.
 fn grade_position(lines: [Line], event: Size) -> Size {
+  require event < lines.size
+  claim is_under(lines, event, result) and (result == event or lines[result].kind is :note)
+  claim every at in result + 1..lines.size {
+    if is_under(lines, event, at) { lines[at].kind is not :note }
+  }
+
   var position = event
   for at in event + 1..lines.size {
     match lines[at].kind {
@@ -110,9 +172,14 @@ fn grade_position(lines: [Line], event: Size) -> Size {
 }
 
 fn EditList.write(self, placed: Map<Size, Correction>) -> List<u8> {
+  // Apart from its old grades, a list that gets no grade is copied as it is.
+  claim if placed.is_empty() { result == @mark + kept_bytes(@lines) }
+
   ending = @ending()
   var bytes = copy @mark
   for at, line in @lines {
+    invariant if placed.is_empty() { bytes == @mark + kept_bytes(@lines[..at]) }
+
     if line.kind is :old_grade { continue }
     bytes.extend(line.text)
     bytes.extend(line.ending)
@@ -122,6 +189,10 @@ fn EditList.write(self, placed: Map<Size, Correction>) -> List<u8> {
   }
 
   bytes
+}
+
+spec fn kept_bytes(lines: [Line]) -> [u8] {
+  lines.flat_map(line => if line.kind is :old_grade { [] } else { line.text + line.ending })
 }
 
 // True if the contents are this same list, with any grades or none.

@@ -48,6 +48,16 @@ pub fn GradedFile.open(file: cli.File, take others: OtherFiles, edit_bytes: [u8]
 
 // Replaces the whole file at once, if it still may, and says what it wrote.
 pub fn GradedFile.save(self, board: Board) {
+  claim never uses files except [files.read, Snapshot.replace_if_unchanged]
+  claim before Snapshot.replace_if_unchanged(expected, target, contents, _) {
+    target == @file.path()
+      and contents == @list.with_grades(@keys, board)
+      and last GradedFile.check returned checked
+      and checked == expected
+  }
+
+  claim if succeeds { Snapshot.replace_if_unchanged returned _ }
+
   @check().replace_if_unchanged(@file.path(), @list.with_grades(@keys, board)) catch e {
     fail Failure { message: "the CSV is saved, but can't write the graded list to {@file}: {e}" }
   }
@@ -61,6 +71,18 @@ pub fn GradedFile.save(self, board: Board) {
 
 // Returns what's in the file, if that may be replaced.
 fn GradedFile.check(self) -> Snapshot {
+  claim if succeeds and result.bytes is some(found) {
+    found.is_empty() or @list.is_copied_in(found)
+  }
+
+  claim if succeeds {
+    io.is_same_file(@file.path(), @others.edit_list.path()) returned false
+      and is_same_output(@file.path(), @others.results.path()) returned false
+      and every grades in @others.grades {
+        io.is_same_file(@file.path(), grades.path()) returned false
+      }
+  }
+
   path = @file.path()
   if io.is_same_file(path, @others.edit_list.path()) { fail Refusal.edit_list }
   for grades in @others.grades {

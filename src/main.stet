@@ -69,6 +69,16 @@ fn run(options: Options) -> ui.Ending {
     after ui.run returned _ { Results.save returned _ }
   }
 
+  // The graded list is written only after q, and once the CSV has been saved.
+  claim before GradedFile.save(_, _) {
+    ui.run returned :quit and after ui.run returned _ { Results.save returned _ }
+  }
+
+  // And then the run doesn't end well without it.
+  claim if succeeds and result is :quit and options.graded is not none {
+    GradedFile.save returned _
+  }
+
   edit_bytes = inputs.read_bytes(options.edit_list)
   var board = inputs.load_board(options.edit_list, edit_bytes, options.grades)
   others = OtherFiles { edit_list: options.edit_list, grades: options.grades, results: options.out }
