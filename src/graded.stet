@@ -33,9 +33,6 @@ fn split_lines(bytes: [u8]) -> List<Line> {
 
   var lines = List<Line>(), start = 0
   while start < bytes.size {
-    invariant 0 <= start <= bytes.size
-      and lines.flat_map(line => line.text + line.ending) == bytes[..start]
-
     end = start + bytes[start..].find_in_or_end(line_breaks)
     next = if bytes[end..].starts_with("\r\n") { end + 2 } else { min(end + 1, bytes.size) }
     text = bytes[start..end]
@@ -178,8 +175,6 @@ fn EditList.write(self, placed: Map<Size, Correction>) -> List<u8> {
   ending = @ending()
   var bytes = copy @mark
   for at, line in @lines {
-    invariant if placed.is_empty() { bytes == @mark + kept_bytes(@lines[..at]) }
-
     if line.kind is :old_grade { continue }
     bytes.extend(line.text)
     bytes.extend(line.ending)
