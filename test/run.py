@@ -92,3 +92,38 @@ assert re.findall(r"line (\d+): its scene cell", stopped.stderr) == every_line
 with open("messages", "w") as messages:
     assert run(b"q", "--drop-stale", stderr=messages) == rows
 assert re.findall(r"line (\d+): its scene cell", Path("messages").read_text()) == every_line
+
+# Pair every event with its own grade, and write the graded list. The second run replaces that.
+os.remove("out.csv")
+rows = run(b"q")
+with open("out.csv", "w", newline="") as file:
+    writer = csv.DictWriter(file, rows[0].keys())
+    writer.writeheader()
+    for grade, event in zip(rows[:COUNT], rows[COUNT:]):
+        filled = {column: cell for column, cell in grade.items() if cell}
+        writer.writerow(event | filled | {"status": "paired"})
+
+lines = Path("cut.edl").read_text().splitlines(keepends=True)
+sop = "*ASC_SOP (1 1 1)(0 0 0)(1 1 1)\n"
+shots = [f"{lines[2 * n]}{lines[2 * n + 1]}{sop}*ASC_SAT 0.{n}\n" for n in range(COUNT)]
+for keys, first, graded in [(b"q", shots[0], COUNT), (b"xq", lines[0] + lines[1], COUNT - 1)]:
+    with open("messages", "w") as messages:
+        run(keys, "--graded", "g.edl", stderr=messages)
+    assert Path("g.edl").read_text() == first + "".join(shots[1:])
+    assert Path("messages").read_text() == f"gradematch: g.edl: {graded} of {COUNT} events graded\n"
+
+# On a real disk, links and pipes are refused, even a link to a CSV that isn't there yet.
+os.remove("out.csv")
+os.symlink("cut.edl", "soft")
+os.link("grades.ccc", "hard")
+os.symlink("out.csv", "dangling")
+os.mkfifo("pipe")
+for name, reason in [
+    ("soft", "it's the edit list"),
+    ("hard", "it's a grade file"),
+    ("dangling", "it's the CSV"),
+    ("pipe", "it isn't a plain file"),
+]:
+    stopped = subprocess.run([*COMMAND, "--graded", name], capture_output=True, text=True)
+    assert stopped.returncode == 1 and f"{name}: {reason}" in stopped.stderr, stopped.stderr
+    assert not Path("out.csv").exists()
