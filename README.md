@@ -2,7 +2,7 @@
 Pairs a colorist's grades with the events of an edit list, when the grades' identifiers have been mangled on the way. Select a grade, type fragments of a clip or reel name, and choose from the ranked events.
 
     stet build
-    tmp/main example/reel1.edl example/grades.ccc --out tmp/matches.csv
+    tmp/main example/reel1.edl example/grades.ccc --out tmp/matches.csv --graded tmp/graded.edl
 
 It reads one CMX 3600 EDL, and any number of ASC CDL files (.cdl, .ccc or .cc). In the example, press Enter, type `wide` and press Enter to pair the first grade. Then press Up, `s` and `f` to use it for all of scene 12, and `q` to quit.
 
@@ -38,6 +38,22 @@ Between runs, in a text editor, you may delete rows to forget their pairings, sh
 
 `--drop-stale` gives up only those cells, and keeps the line's pairing, share or removal if it fits. An empty `scene`, and the `grade_file` of a line's own grade, are refreshed silently. An edit to a line's own event or grade looks like a changed input, so the line is stale, or is dropped silently if it's unmatched and has no share.
 
+## The graded edit list
+With `--graded FILE`, quitting with `q` saves the CSV and then writes FILE, a copy of the edit list to conform from. Each paired event's grade follows its line and its comments:
+
+    001  A001C003 V     C        09:12:04:10 09:12:10:10 01:00:00:00 01:00:06:00
+    * FROM CLIP NAME: 12-1 Kitchen wide
+    *ASC_SOP (1.06 1.00 0.93)(0.004 0.000 -0.006)(0.98 1.00 1.03)
+    *ASC_SAT 0.95
+
+Unmatched and removed events stay, with no grade. Every `ASC_SOP`, `ASC_SAT` and `ASC_CC_XML` comment that the list came with is left out, even on those. The rest is copied byte for byte. The program says how many events it graded, and how many old comments it left out.
+
+FILE can't be an input or the CSV, and is replaced only if it's empty or a copy of this same list, with any grades or none. Otherwise the run stops with 1, even with `--drop-stale`. So after a recut, delete the old FILE or choose a new name.
+
+- **Values aren't rounded.** They have the digits that the CSV has, which may be more than a conform system takes.
+- **Ctrl-C can leave an earlier FILE out of date.** It saves the CSV, but only `q` writes FILE.
+- **Check keys and dissolves after the conform.** Each side of a key has its own grade, and a dissolve's is below its incoming line. Not every system may take a grade for each line.
+
 ## What's proved
 **Pairing.** These hold for the pairings in memory, whatever is pressed and whatever a resumed file says:
 - A grade is attached to at most one event unless it's shared, and a shared grade only to events in its scene.
@@ -63,13 +79,21 @@ The rest of reading is only tested: parsing the files, passing on all that they 
 - Resuming puts each saved pairing, share and removal back or reports its line as stale. A report of a typed cell doesn't count as that. It makes no pairing up.
 - Resuming reports each filled `scene` that differs from its event's, and each cell that was found filled on a side that its line doesn't have.
 - Without `--drop-stale`, anything that's reported refuses the resume.
-- A save asks to replace the file only if it's missing, is empty, or still holds what this run read or wrote. Nothing else in the program writes a file.
+- A save asks to replace the file only if it's missing, is empty, or still holds what this run read or wrote. Nothing else in the program writes a file, apart from the graded list.
 - A run that ends without an error has saved once more after its screen closed.
 
 These would also hold if every line or save were refused, so it's only tested that good ones go through. So are reading the CSV and finding its filled cells, printing what's reported, which of several identical grades counts as having left, that no share or removal is made up, the share that a removed grade had, when the program autosaves, and that each save is given the latest work. Comparing and replacing the file is left to Stet's library, which can miss another program's write at that same instant.
 
+**The graded list.**
+- Each line that was found to be a paired event's is given a grade, which is one that's paired with that event. Its place is after the last comment or `M2` line above the next event line, or else just after its own line. No other grade is placed, and no event line gets two.
+- Splitting the list into lines loses no byte, and with no grade to place, the copy is just the lines that aren't old grades.
+- It's written only after `q`, once the CSV has been saved, and such a run doesn't end well without writing it.
+- It asks to replace FILE only after a fresh check has found that it's none of the run's other files, and is missing, empty or a copy of the list.
+
+Telling which event is on a line, and which lines are events, comments and old grades, is only tested. So are the bytes of a list that has grades, that it's given the board that the CSV was saved from, that the CSV resumes on it, recognizing a copy or another name for a file, the check before the screen opens, and the counts.
+
 ## What's checked as it runs
-The program can write only the `--out` file, by the limits in package.stet. Pairing, sharing and removing check that their grade or event is still there. If a bug breaks that, the key is undone and an error is shown.
+The program can write only the `--out` and `--graded` files, by the limits in package.stet. With `--graded`, it doesn't start unless the list has the same events without its old grades. Pairing, sharing and removing check that their grade or event is still there. If a bug breaks that, the key is undone and an error is shown.
 
 ## The tests
-They compare pairing and undo with a plain model, and try generated cuts, grade files, reports, typed cells and key presses. They also include failing disks, power cuts, two runs on one file and a cut of 20,000 events. All of their inputs were written for them, and none is a real tool's export.
+They compare pairing and undo with a plain model, and try generated cuts, grade files, reports, typed cells, graded lists and key presses. They also include failing disks, power cuts, two runs on one file and a cut of 20,000 events. All of their inputs were written for them, and none is a real tool's export. No graded list has been tried in a conform system.
