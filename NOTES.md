@@ -1,10 +1,10 @@
 # Notes
 
 ## Open questions
-- Should an edit list that mixes encodings get a graded list? If its names are in UTF-8 and its only Latin-1 is in old grade comments, leaving those out changes how the names are read, and the CSV wouldn't resume on the copy. For now rule 10 wins, and `--graded` stops before the screen opens.
+- Should `t` grade a take that has no scene, or whose events have different scenes? It shares the grade, and a share needs a scene, so for now rules 1 and 2 win. `t` leaves out the take's events that aren't in the grade's scene, and does nothing if the grade's event has no scene. It says so, and `* SCENE:` comments in the EDL are the way round.
 
 ## Rules that must always hold
-1. A grade is attached to at most one event, unless I marked it as shared.
+1. A grade is attached to at most one event, unless I marked it as shared, with `s` or `t`.
 2. A shared grade is attached only to events in the scene that I marked.
 3. Every event has at most one grade.
 4. A grade or an event that I removed leaves no pairing behind.
@@ -15,6 +15,8 @@
 9. In the graded list, each paired event has just the grade that the CSV gives it, and nothing else has a grade.
 10. The graded list is the same cut. Only grade comments differ, and the same CSV resumes on it without complaint.
 11. Writing the graded list never changes an input, the CSV or any unrelated file.
+12. `t` never takes an event from another grade, and never unpairs anything.
+13. `t` grades only events of a take that the grade was already on.
 
 ## Other rules
 Reading
@@ -38,7 +40,10 @@ Pairing
 - With nothing typed, the picker lists every event that the grade may go on, led by those that match its identifier. Nothing is ever paired automatically.
 - Pairing an unshared grade again moves it. Replacing another grade, and removing anything, ask first.
 - A paired grade is shared across its event's scene. For an unpaired one, the editor picks an event to name the scene.
-- Sharing a grade attaches it to nothing by itself. `f` does that.
+- Sharing a grade attaches it to nothing by itself. `f` and `t` do that.
+- Two events are of one take if their reels and their clip names are exactly the same, even in case and accents. An event with no clip name is a take of its own.
+- `t` fills every take that the grade is on, and says how many events it added, and how many ungraded ones it left out for their scene. One `u` takes back the pairings, and the mark if `t` made it.
+- If `t` can add no event, it says why and changes nothing, so there's no mark and nothing to undo. The line of keys shows it only for a paired grade.
 - A grade that's on several events can't stop being shared. A shared grade with no event counts as unmatched.
 - Undo goes back to the start of the run. To bring back something that an earlier run removed, delete its row from the CSV in a text editor.
 
