@@ -52,6 +52,7 @@ FILE can't be an input or the CSV, and is replaced only if it's empty or a copy 
 
 - **Values aren't rounded.** They have the digits that the CSV has, which may be more than a conform system takes.
 - **Ctrl-C can leave an earlier FILE out of date.** It saves the CSV, but only `q` writes FILE.
+- **A list that mixes encodings may be refused.** If its names are in UTF-8 and its only Latin-1 is in old grade comments, the names would read differently in the copy, and the CSV wouldn't resume on it. `--graded` then stops with 1 before the screen opens. Delete those comments from the list before you start pairing.
 - **Check keys and dissolves after the conform.** Each side of a key has its own grade, and a dissolve's is below its incoming line. Not every system may take a grade for each line.
 
 ## What's proved
