@@ -218,6 +218,12 @@ pub fn Board.fill_scene(edit self, grade: Id<Grade>) {
   }
 }
 
+// Returns the ungraded events of each take that the grade is on, whatever their scenes.
+pub fn Board.rest_of_takes(self, grade: Id<Grade>) -> List<Id<Event>> {
+  takes = Set.of(@events_of(grade).filter_map(event => @events.at(event).take_key()))
+  @unmatched_events().filter(event => @events.at(event).take_key() is some(key) and takes.has(key))
+}
+
 pub fn Board.unpair_event(edit self, event: Id<Event>) {
   claim every other: Id<Event> {
     @grade_of(other) == if other == event { none } else { (old self).grade_of(other) }

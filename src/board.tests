@@ -1,4 +1,4 @@
-import ./samples { pairings, sample_board, sample_corrections }
+import ./samples { one_take, pairings, sample_board, sample_corrections }
 
 fn Board.pair_at(edit self, grade: Size, event: Size) {
   @pair(@grade_order[grade], @event_order[event])
@@ -56,4 +56,42 @@ test "filling a scene leaves an event's own grade alone" {
   board.share(board.grade_order[0], "12")
   board.fill_scene(board.grade_order[0])
   expect pairings(board) == "10--"
+}
+
+fn Board.rest_of_takes_at(self, grade: Size) -> List<Text> {
+  @rest_of_takes(@grade_order[grade]).map(event => copy @events.at(event).number)
+}
+
+test "the rest of a take is its kept events that have no grade, in any scene" {
+  var board = Board.new(sample_corrections(), one_take(["12", "12", "14", none]))
+  expect board.rest_of_takes_at(0) == []
+  board.pair_at(0, 1)
+  expect board.rest_of_takes_at(0) == ["001", "003", "004"]
+  board.pair_at(1, 0)
+  board.remove_event(board.event_order[2])
+  expect board.rest_of_takes_at(0) == ["004"]
+}
+
+test "a take's reel and clip name have to match exactly" {
+  var events = one_take(["12", "12", "12", "12"])
+  (events[1].reel, events[1].clip) = each(
+    ("B001C007", "Mára close"),
+    ("a001c007", "Mára close"),
+    ("A001C007", "mára close"),
+    ("A001C007", "Mara close"),
+    ("A001C007", "Mára close 2"),
+    ("A001C007 Mára", "close"),
+    ("A001C007", ""),
+  )
+
+  var board = Board.new(sample_corrections(), events)
+  board.pair_at(0, 0)
+  expect board.rest_of_takes_at(0) == ["003", "004"]
+}
+
+test "an event with no clip name is a take of its own" {
+  events = one_take(["12", "12", "12", "12"]).map(event => Event { ..event, clip: "" })
+  var board = Board.new(sample_corrections(), events)
+  board.pair_at(0, 0)
+  expect board.rest_of_takes_at(0) == []
 }

@@ -129,6 +129,11 @@ pub proof fn keys_tell_events_apart(a: Event, b: Event) {
   claim (a.key() == b.key()) == is_same_shot(a, b)
 }
 
+// What the events of one take have in common. An event with no clip name is a take of its own.
+pub fn Event.take_key(self) -> (Str, Str)? {
+  if @clip.is_empty() { none } else { (@reel[..], @clip[..]) }
+}
+
 fn Event.is_black(self) -> Bool { @reel.upper_ascii() is "BL" | "BLK" | "BLACK" }
 
 type EventLine { event: Event, has_picture: Bool, transition: Text }

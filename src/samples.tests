@@ -27,6 +27,11 @@ pub fn sample_events() -> List<Event> {
   ]
 }
 
+// Four events of one take, which are in these scenes.
+pub fn one_take(scenes: [Text?; 4]) -> List<Event> {
+  List.filled_by(4, at => sample_event(at + 1, "A001C007", "Mára close", scenes[at]))
+}
+
 pub fn sample_corrections() -> List<Correction> {
   [
     Correction { identifier: "a001c0", file: "day1.ccc", saturation: "0.9" },
