@@ -40,6 +40,10 @@ table explanation(refusal: Refusal) -> Str {
   :outside_scene     => "A shared grade can only be on events in its scene."
   :on_several_events => "It's on several events. Unpair it from all but one first."
   :not_shared        => "Only a shared grade can fill a scene. Press s to share it."
+  :not_paired        => "It's on no event, so it has no take. Pair it first."
+  :take_is_full      => "There's no event to add, since none of the same take is ungraded."
+  :no_scene          => "The edit list gives no scene for its event, so it can't be shared."
+  :take_leaves_scene => "There's no event to add in its scene, and a shared grade can't leave that."
 }
 
 pub fn App.new(take board: Board) -> App { App { history: History.new(board) } }
@@ -188,6 +192,10 @@ fn App.describe(self, change: Change) -> Text {
     :share(grade, scene) => "Shared {@grade_name(grade)} across scene {scene}"
     :unshare(grade) => "Stopped sharing {@grade_name(grade)}"
     :fill_scene(grade) => "Attached {@grade_name(grade)} to the ungraded events in its scene"
+    :fill_takes(grade) => {
+      count = @board().rest_of_takes_in_scene(grade).size
+      "Attached {@grade_name(grade)} to {count} more {if count == 1 { "event" } else { "events" }}"
+    }
     :remove_grade(grade) => "Removed {@grade_name(grade)}"
     :remove_event(event) => "Removed {@event_name(event)}"
   }

@@ -18,7 +18,14 @@ pub proof fn keys_tell_grades_apart(a: Grade, b: Grade) {
     == (a.correction.key() == b.correction.key() and a.occurrence == b.occurrence)
 }
 
-pub type Refusal = outside_scene | on_several_events | not_shared
+pub type Refusal =
+  | outside_scene
+  | on_several_events
+  | not_shared
+  | not_paired
+  | take_is_full
+  | no_scene
+  | take_leaves_scene
 
 pub type Board {
   pub readonly grades: IdMap<Grade> = IdMap.new(),
@@ -222,6 +229,31 @@ pub fn Board.fill_scene(edit self, grade: Id<Grade>) {
 pub fn Board.rest_of_takes(self, grade: Id<Grade>) -> List<Id<Event>> {
   takes = Set.of(@events_of(grade).filter_map(event => @events.at(event).take_key()))
   @unmatched_events().filter(event => @events.at(event).take_key() is some(key) and takes.has(key))
+}
+
+// Returns the scene of the grade's events. If it's on several, they're all in the same one.
+fn Board.paired_scene(self, grade: Id<Grade>) -> Text? {
+  @events.at(try @events_of(grade).first()).scene
+}
+
+// Returns the rest of the grade's takes, as far as a share can reach.
+pub fn Board.rest_of_takes_in_scene(self, grade: Id<Grade>) -> List<Id<Event>> {
+  scene = @paired_scene(grade) else return []
+  @rest_of_takes(grade).filter(event => @events.at(event).scene == scene)
+}
+
+// Shares the grade across its events' scene, and attaches it to the rest of their takes there.
+pub fn Board.fill_takes(edit self, grade: Id<Grade>) {
+  require @grades.has(grade)
+
+  if @events_of(grade).is_empty() { fail Refusal.not_paired }
+  if @rest_of_takes(grade).is_empty() { fail Refusal.take_is_full }
+  scene = @paired_scene(grade) else fail Refusal.no_scene
+  added = @rest_of_takes_in_scene(grade)
+  if added.is_empty() { fail Refusal.take_leaves_scene }
+
+  @grades.at(grade).shared_scene = scene
+  for event in added { @links.put(grade, event) }
 }
 
 pub fn Board.unpair_event(edit self, event: Id<Event>) {

@@ -95,3 +95,26 @@ test "an event with no clip name is a take of its own" {
   board.pair_at(0, 0)
   expect board.rest_of_takes_at(0) == []
 }
+
+test "filling a take shares the grade, and stops at the edge of its scene" {
+  var board = Board.new(sample_corrections(), one_take(["12", "14", "12", none]))
+  grade = board.grade_order[0]
+  board.pair_at(0, 2)
+  board.fill_takes(grade)
+  expect pairings(board) == "0-0-" and board.grades.at(grade).shared_scene == "12"
+}
+
+test "a take that can't be filled leaves the grade unshared" {
+  var board = Board.new(sample_corrections(), one_take(["12", "14", none, none]))
+  grade = board.grade_order[0]
+  expect board.fill_takes(grade) fails :not_paired
+  board.pair_at(0, 2)
+  expect board.fill_takes(grade) fails :no_scene
+  board.pair_at(0, 0)
+  expect board.fill_takes(grade) fails :take_leaves_scene
+  board.pair_at(1, 1)
+  board.pair_at(2, 2)
+  board.remove_event(board.event_order[3])
+  expect board.fill_takes(grade) fails :take_is_full
+  expect pairings(board) == "012" and board.grades.at(grade).shared_scene is none
+}

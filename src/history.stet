@@ -10,6 +10,7 @@ pub type Change =
   | share(Id<Grade>, Text)
   | unshare(Id<Grade>)
   | fill_scene(Id<Grade>)
+  | fill_takes(Id<Grade>)
   | remove_grade(Id<Grade>)
   | remove_event(Id<Event>)
 
@@ -54,6 +55,7 @@ fn apply_to(edit board: Board, change: Change) {
     :share(grade, scene) => board.share(grade, scene)
     :unshare(grade) => board.unshare(grade)
     :fill_scene(grade) => board.fill_scene(grade)
+    :fill_takes(grade) => board.fill_takes(grade)
     :remove_grade(grade) => board.remove_grade(grade)
     :remove_event(event) => board.remove_event(event)
   }

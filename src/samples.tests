@@ -68,6 +68,7 @@ pub type Step =
   | share(GradeAt, Scene)
   | unshare(GradeAt)
   | fill_scene(GradeAt)
+  | fill_takes(GradeAt)
   | remove_grade(GradeAt)
   | remove_event(EventAt)
 
@@ -81,6 +82,7 @@ pub fn take_step(edit history: History, start: Board, step: Step) -> Bool {
     :share(g, scene) => (:share(grades[g], scene.text), g, none)
     :unshare(g) => (:unshare(grades[g]), g, none)
     :fill_scene(g) => (:fill_scene(grades[g]), g, none)
+    :fill_takes(g) => (:fill_takes(grades[g]), g, none)
     :remove_grade(g) => (:remove_grade(grades[g]), g, none)
     :remove_event(e) => (:remove_event(events[e]), none, e)
   }
