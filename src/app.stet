@@ -141,6 +141,16 @@ pub fn App.fill_scene(edit self, grade: Id<Grade>) {
   }
 }
 
+pub fn App.fill_takes(edit self, grade: Id<Grade>) {
+  @make(:fill_takes(grade))
+
+  // Whatever is still ungraded was out of the share's reach.
+  left_out = @board().rest_of_takes(grade).size
+  if left_out > 0 and edit @notice is some(:done(text)) {
+    text.add(" Left out {left_out} outside its scene.")
+  }
+}
+
 pub fn App.ask_to_remove_grade(edit self, grade: Id<Grade>) {
   text = "Remove {@grade_name(grade)}, and any pairings that it has?"
   @question = Question { text, change: :remove_grade(grade) }

@@ -2,7 +2,9 @@
 import random
 import ./board { Board }
 import ./cdl { Correction }
-import ./samples { Step, board_after, pairings, sample_board, sample_corrections, sample_event }
+import ./samples {
+  Step, board_after, one_take, pairings, sample_board, sample_corrections, sample_event,
+}
 
 const escape = "\x1b"
 const up = "\x1b[A"
@@ -133,7 +135,7 @@ test "the arrows choose another match, until more is typed" {
 
 test "letters that are commands elsewhere are only text in the picker" {
   var screen = Screen.new()
-  expect screen.press("\rqudsxfn\r").contains("No event matches.")
+  expect screen.press("\rqudsxftn\r").contains("No event matches.")
   expect not screen.session.has_quit() and screen.app.history.revision == 0
 }
 
@@ -200,6 +202,45 @@ test "a grade stays shared until it's on one event at most" {
 }
 
 expect pairings_after("s\rfx") == "----"
+
+fn Screen.of_take(scenes: [Text?; 4]) -> Screen {
+  Screen { ..Screen.new(), app: App.new(Board.new(sample_corrections(), one_take(scenes))) }
+}
+
+// Returns the last line of the screen after these keys are typed.
+fn Screen.key_line(edit self, keys: Str) -> Text {
+  (@press(keys).lines().last() else panic("the screen is empty")).trim()
+}
+
+test "the line of keys has t for a paired grade, and all of it fits on 80 columns" {
+  var screen = Screen.of_take(["12", "12", "12", "12"])
+  expect screen.key_line("") == "enter pair  s share  d remove  n next  u undo  q quit"
+  expect screen.key_line("\r\r{up}")
+    == "enter pair  s share  t add  x unpair  d remove  n next  u undo  q quit"
+  expect screen.key_line("t")
+    == "enter pair  s unshare  f fill  t add  x unpair  d remove  n next  u undo  q quit"
+}
+
+test "t says what it left out for being in another scene, or in none" {
+  var screen = Screen.of_take(["12", "14", "12", none])
+  expect screen.press("\r\r{up}t")
+    .contains("Attached a001c0 to 1 more event. Left out 2 outside its scene.")
+  expect screen.press("t").contains("There's no event to add in its scene")
+  expect pairings(screen.app.board()) == "0-0-" and screen.selection() == "a001c0 scene 12 2 events"
+  expect screen.press("u").contains("Undone: Attached a001c0 to 1 more event.")
+}
+
+test "t can't share a grade whose event has no scene" {
+  var screen = Screen.of_take([none, none, "12", "12"])
+  expect screen.press("\r\r{up}t").contains("The edit list gives no scene for its event")
+  expect pairings(screen.app.board()) == "0---" and screen.app.history.revision == 1
+}
+
+test "t does nothing in the list of events, or while a question is open" {
+  var screen = Screen.of_take(["12", "12", "12", "12"])
+  expect not screen.press("\r\r{up}{each("\t", "d")}t").contains("t add")
+  expect screen.app.notice is none and screen.app.history.revision == 1
+}
 
 test "a removal asks first, takes its pairings with it and can be undone" {
   expect pairings_after("s\rfdn") == "00--"
@@ -292,6 +333,7 @@ const commands: List<Text> = [
   "n",
   "s",
   "f",
+  "t",
   "x",
   "d",
   "\t",
@@ -302,7 +344,7 @@ const commands: List<Text> = [
 ]
 
 test "a key changes only the selected row's pairings, and only y replaces or removes" (seed: Int) {
-  var screen = Screen.new(), rng = random.new(seed)
+  var screen = each(Screen.new(), Screen.of_take(["12", "12", "12", "14"])), rng = random.new(seed)
   _ = screen.frame()
   for _ in 0..40 {
     (app, key) = (copy screen.app, commands[rng.below(commands.size)])
@@ -326,7 +368,7 @@ test "a key changes only the selected row's pairings, and only y replaces or rem
 test "the screen still works with everything removed" {
   var screen = Screen.new()
   expect screen.press("\tdydydydy\t\r\r").contains("No event matches.")
-  expect screen.press("{escape}dydydy\rsfxdn").contains("Grades: 0 of 0 unmatched")
+  expect screen.press("{escape}dydydy\rsftxdn").contains("Grades: 0 of 0 unmatched")
 }
 
 test "no run of keys or clicks breaks the screen, and undo takes it all back" (
