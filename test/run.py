@@ -127,3 +127,17 @@ for name, reason in [
     stopped = subprocess.run([*COMMAND, "--graded", name], capture_output=True, text=True)
     assert stopped.returncode == 1 and f"{name}: {reason}" in stopped.stderr, stopped.stderr
     assert not Path("out.csv").exists()
+
+# Cut the whole film from two takes, turn about. The second t starts from a grade on 10,000 events.
+with open("cut.edl", "w") as edit_list:
+    for n in range(COUNT):
+        times = f"{timecode(n)} {timecode(n + 1)}"
+        edit_list.write(f"{n + 1:06} A001 V C {times} {times}\n")
+        edit_list.write(f"* FROM CLIP NAME: {'1-2 close' if n % 2 else '1-1 wide'}\n")
+
+rows = run(b"\rwide\r\x1b[At" + b"\rclose\rt" + b"q")
+assert pairs(rows) == {n: "a000_c000" for n in range(1, COUNT + 1)}
+
+# Resume, unpair it all, and fill both takes again. Undo takes back just the second.
+rows = run(b"x" + b"\rwide\rt" + b"\rclose\rt" + b"u" + b"q")
+assert pairs(rows) == {n: "a000_c000" for n in [2, *range(1, COUNT + 1, 2)]}
