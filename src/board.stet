@@ -225,8 +225,29 @@ pub fn Board.fill_scene(edit self, grade: Id<Grade>) {
   }
 }
 
+spec fn is_same_take(a: Event, b: Event) -> Bool {
+  a.clip != "" and a.reel == b.reel and a.clip == b.clip
+}
+
+// True if the event has no grade, and is cut from the same take as one that has this grade.
+spec fn Board.is_rest_of_take(self, grade: Id<Grade>, event: Id<Event>) -> Bool {
+  @events.has(event)
+    and @grade_of(event) is none
+    and any own in @events_of(grade) { is_same_take(@events.at(own), @events.at(event)) }
+}
+
+// True if it's also in the scene of the grade's events, so that they could share the grade.
+spec fn Board.can_join_take(self, grade: Id<Grade>, event: Id<Event>) -> Bool {
+  @is_rest_of_take(grade, event)
+    and @events.at(event).scene is not none
+    and every own in @events_of(grade) { @events.at(own).scene == @events.at(event).scene }
+}
+
 // Returns the ungraded events of each take that the grade is on, whatever their scenes.
 pub fn Board.rest_of_takes(self, grade: Id<Grade>) -> List<Id<Event>> {
+  claim every event: Id<Event> { result.has(event) == @is_rest_of_take(grade, event) }
+  claim result.all_distinct(event => event)
+
   takes = Set.of(@events_of(grade).filter_map(event => @events.at(event).take_key()))
   @unmatched_events().filter(event => @events.at(event).take_key() is some(key) and takes.has(key))
 }
@@ -238,6 +259,9 @@ fn Board.paired_scene(self, grade: Id<Grade>) -> Text? {
 
 // Returns the rest of the grade's takes, as far as a share can reach.
 pub fn Board.rest_of_takes_in_scene(self, grade: Id<Grade>) -> List<Id<Event>> {
+  claim every event: Id<Event> { result.has(event) == @can_join_take(grade, event) }
+  claim result.all_distinct(event => event)
+
   scene = @paired_scene(grade) else return []
   @rest_of_takes(grade).filter(event => @events.at(event).scene == scene)
 }
@@ -245,15 +269,47 @@ pub fn Board.rest_of_takes_in_scene(self, grade: Id<Grade>) -> List<Id<Event>> {
 // Shares the grade across its events' scene, and attaches it to the rest of their takes there.
 pub fn Board.fill_takes(edit self, grade: Id<Grade>) {
   require @grades.has(grade)
+  claim succeeds == any event in @event_order { (old self).can_join_take(grade, event) }
+  claim if fails { identical(self, old self) } else { @grades.at(grade).shared_scene is not none }
+  claim every event: Id<Event> {
+    is_added = (old self).can_join_take(grade, event)
+    @grade_of(event) == if is_added { some(grade) } else { (old self).grade_of(event) }
+  }
+
+  // No other grade's mark changes, and nor does this one's if it had one.
+  claim identical(self, Board { ..old self, grades: @grades, links: @links })
+  claim every other: Id<Grade> {
+    (other == grade and (old self).grades.at(grade).shared_scene is none)
+      or identical(@grades.get(other), (old self).grades.get(other))
+  }
+
+  // No event loses its grade.
+  claim every event: Id<Event> {
+    if (old self).grade_of(event) is some(was) { @grade_of(event) == was }
+  }
+
+  // No look spreads to other footage.
+  claim every event in @event_order {
+    @grade_of(event) == (old self).grade_of(event)
+      or any own in (old self).events_of(grade) { is_same_take(@events.at(own), @events.at(event)) }
+  }
 
   if @events_of(grade).is_empty() { fail Refusal.not_paired }
   if @rest_of_takes(grade).is_empty() { fail Refusal.take_is_full }
   scene = @paired_scene(grade) else fail Refusal.no_scene
   added = @rest_of_takes_in_scene(grade)
   if added.is_empty() { fail Refusal.take_leaves_scene }
+  prove @event_order.has(added[0]) and @can_join_take(grade, added[0])
 
   @grades.at(grade).shared_scene = scene
-  for event in added { @links.put(grade, event) }
+  for done, event in added {
+    invariant every other: Id<Event> {
+      @grade_of(other)
+        == if added[..done].has(other) { some(grade) } else { (old self).grade_of(other) }
+    }
+
+    @links.put(grade, event)
+  }
 }
 
 pub fn Board.unpair_event(edit self, event: Id<Event>) {
