@@ -41,9 +41,9 @@ Pairing
 - Pairing an unshared grade again moves it. Replacing another grade, and removing anything, ask first.
 - A paired grade is shared across its event's scene. For an unpaired one, the editor picks an event to name the scene.
 - Sharing a grade attaches it to nothing by itself. `f` and `t` do that.
-- Two events are of one take if their reels and their clip names are exactly the same, even in case and accents. An event with no clip name is a take of its own.
-- `t` fills every take that the grade is on, and says how many events it added, and how many ungraded ones it left out for their scene. One `u` takes back the pairings, and the mark if `t` made it.
-- If `t` can add no event, it says why and changes nothing, so there's no mark and nothing to undo. The line of keys shows it only for a paired grade.
+- Reels and clip names that differ only in case or accents are different takes.
+- `t` looks at every take that the grade is on. Undoing it leaves a mark that was there before, and a `t` that adds nothing leaves nothing to undo.
+- The line of keys shows `t add` only for a paired grade, and all of its keys fit on 80 columns.
 - A grade that's on several events can't stop being shared. A shared grade with no event counts as unmatched.
 - Undo goes back to the start of the run. To bring back something that an earlier run removed, delete its row from the CSV in a text editor.
 

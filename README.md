@@ -13,6 +13,7 @@ It reads one CMX 3600 EDL, and any number of ASC CDL files (.cdl, .ccc or .cc). 
 | Enter | Pick an event for the grade. Type to narrow the list, then Enter chooses and Esc cancels |
 | `s` | Mark the grade as shared across a scene, or stop sharing it |
 | `f` | Fill the scene: attach a shared grade to each of its events that has no grade |
+| `t` | Add the rest of the take: attach a paired grade to each event of its takes that has no grade |
 | `x` | Unpair the grade or the event |
 | `d` | Remove the grade or the event |
 | `n` | Go to the next unmatched row |
@@ -22,6 +23,12 @@ It reads one CMX 3600 EDL, and any number of ASC CDL files (.cdl, .ccc or .cc). 
 An event's scene comes from a `* SCENE: 12` comment in the EDL, or else from a clip name that starts with a slate, such as `12A-3`. **Other names can look like slates:** `101_12_3` gives scene 101, even if that's an episode, and `f` trusts it. A `* SCENE:` comment overrides the name.
 
 A key is two events. `* FROM CLIP NAME:` names its background and `* KEY CLIP NAME:` its foreground. A `* SCENE:` comment between the two names is the background's, and anywhere else the foreground's.
+
+## The rest of a take
+Pair a grade once, select it again and press `t`. It goes on every ungraded event that has exactly the same reel and clip name as one that it's on, whatever the timecodes. `t` marks the grade as shared, as `s` would, and one `u` takes it all back. If there's nothing to add, it says why and changes nothing.
+
+- **An event with no clip name is a take of its own,** so `t` adds nothing for it, even on the same reel.
+- **`t` stays within one scene,** as any shared grade does. It leaves out the take's events that are in another scene or in none, and says how many. If the grade's own event has no scene, it does nothing. To reach them, give each the same `* SCENE:` comment.
 
 ## The results
 The `--out` file is a CSV with a row for each pair, then each unmatched grade and event, and then whatever you removed. Its `status` column says which. It's saved a quarter of a second after a change, unless Ctrl-Z suspends the program first, and again on the way out. The input files are never changed.
@@ -62,9 +69,10 @@ FILE can't be an input or the CSV, and is replaced only if it's empty or a copy 
 - A removed grade or event leaves no pairing behind.
 - Pairing attaches the chosen grade to the chosen event, and is refused only outside a shared grade's scene. It ends only that event's earlier pairing and, if the grade isn't shared, the grade's.
 - Unpairing and removing end only the pairings of their own grade or event. Sharing changes no pairing, and filling a scene grades exactly its ungraded events.
+- Filling a take grades exactly the ungraded events that are of a take that the grade was on, and in its scene. No event loses its grade. The grade ends up shared, and no other mark changes. It's refused only if there's no such event, and then nothing changes.
 - Choosing an event in the picker doesn't by itself take it from another grade.
 
-Which row a key acts on, the questions that it asks, and what undo goes back to are only tested.
+Which row a key acts on, the questions that it asks, what it says, and what undo goes back to are only tested.
 
 **Nothing goes missing.**
 - Of the shots found in the EDL, only black, those with no length and repeats are left out. A repeat has the same number, names and four timecodes.
