@@ -63,43 +63,50 @@ FILE can't be an input or the CSV, and is replaced only if it's empty or a copy 
 - **Check keys and dissolves after the conform.** Each side of a key has its own grade, and a dissolve's is below its incoming line. Not every system may take a grade for each line.
 
 ## What's proved
+**The proofs start from what was read, and reading the files is only tested.** A "scene" or a "take" below is the one that the program found, and it can be wrong. A line that isn't recognized as an event is skipped without a word, unless it starts with a digit. REVIEWS.md has known cases of both.
+
 **Pairing.** These hold for the pairings in memory, whatever is pressed and whatever a resumed file says:
 - A grade is attached to at most one event unless it's shared, and a shared grade only to events in its scene.
 - An event has at most one grade.
 - A removed grade or event leaves no pairing behind.
 - Pairing attaches the chosen grade to the chosen event, and is refused only outside a shared grade's scene. It ends only that event's earlier pairing and, if the grade isn't shared, the grade's.
 - Unpairing and removing end only the pairings of their own grade or event. Sharing changes no pairing, and filling a scene grades exactly its ungraded events.
-- Filling a take grades exactly the ungraded events that are of a take that the grade was on, and in its scene. No event loses its grade. The grade ends up shared, and no other mark changes. It's refused only if there's no such event, and then nothing changes.
+- Filling a take grades exactly the ungraded events that have both the take and the scene of an event that the grade was on. No event loses its grade. The grade ends up shared, and no other mark changes. It's refused only if there's no such event, and then nothing changes.
 - Choosing an event in the picker doesn't by itself take it from another grade.
 
-Which row a key acts on, the questions that it asks, what it says, and what undo goes back to are only tested.
+Which of these changes a key makes, and to which row, is only tested. So are its questions and messages, and what undo goes back to.
 
-**Nothing goes missing.**
+**Nothing that was read goes missing.**
 - Of the shots found in the EDL, only black, those with no length and repeats are left out. A repeat has the same number, names and four timecodes.
 - An event keeps a scene that was found for it or for one of its repeats.
-- The pairing starts with every grade and event that the readers pass on, in order, and with nothing paired, shared or removed. No change alters their names or values, and each one that's removed is recorded.
+- The pairing starts with every grade and event that it's given, in order, and with nothing paired, shared or removed. No change alters their names or values, and each one that's removed is recorded.
 - The three lists that the CSV is written from hold exactly the pairs, the grades with no event and the events with no grade, each once.
 
-The rest of reading is only tested: parsing the files, passing on all that they hold, skipping a file that's named twice or a line that's repeated at once, recognizing black and sound, and finding each shot's name and scene. So is writing the lists as CSV.
+Handing everything on from one of these steps to the next is only tested. So are recognizing black and sound, skipping a file that's named twice or a line that's repeated at once, and writing the lists as CSV.
 
 **The picker.** With nothing typed, the ranking has every event that the grade may go on, and otherwise every one of those that matches. Each is there once. A higher score comes first, and in a tie an event with no grade does. Which names match, their scores, the order of any other tie, the highlights and the screen are only tested.
 
 **Saving and resuming.**
-- Resuming puts each saved pairing, share and removal back or reports its line as stale. A report of a typed cell doesn't count as that. It makes no pairing up.
-- Resuming reports each filled `scene` that differs from its event's, and each cell that was found filled on a side that its line doesn't have.
-- Without `--drop-stale`, anything that's reported refuses the resume.
+- Resuming puts each saved pairing, share and removal back, or reports that it no longer fits. It makes no pairing up.
+- Resuming also reports each filled `scene` that isn't its event's, if that event is still in the EDL, and each cell that was found filled where its line should have none.
+- Without `--drop-stale`, anything that's reported stops the run.
 - A save asks to replace the file only if it's missing, is empty, or still holds what this run read or wrote. Nothing else in the program writes a file, apart from the graded list.
 - A run that ends without an error has saved once more after its screen closed.
 
-These would also hold if every line or save were refused, so it's only tested that good ones go through. So are reading the CSV and finding its filled cells, printing what's reported, which of several identical grades counts as having left, that no share or removal is made up, the share that a removed grade had, when the program autosaves, and that each save is given the latest work. Comparing and replacing the file is left to Stet's library, which can miss another program's write at that same instant.
+These would also hold if every line or save were refused, so it's only tested that good ones go through. Also only tested:
+- reading the CSV, finding its filled cells and printing what's reported;
+- that no share or removal is made up, that a removed grade keeps its share, and which of several identical grades counts as having left;
+- when the program autosaves, and that each save is given the latest work.
 
-**The graded list.**
-- Each line that was found to be a paired event's is given a grade, which is one that's paired with that event. Its place is after the last comment or `M2` line above the next event line, or else just after its own line. No other grade is placed, and no event line gets two.
+Comparing and replacing the file is left to Stet's library, which can miss another program's write at that same instant.
+
+**The graded list.** Where each grade belongs is proved, but writing it there, with the right numbers and the rest of the list unchanged, is only tested.
+- Each line that was found to be a paired event's is given a grade that's paired with that event. It belongs after the last comment or `M2` line above the next event line, or else just after its own line. No other grade is placed, and no event line gets two.
 - Splitting the list into lines loses no byte, and with no grade to place, the copy is just the lines that aren't old grades.
-- It's written only after `q`, once the CSV has been saved, and such a run doesn't end well without writing it.
-- It asks to replace FILE only after a fresh check has found that it's none of the run's other files, and is missing, empty or a copy of the list.
+- The graded list is written only after `q`, once the CSV has been saved. If it then isn't written, the run ends with an error.
+- The program asks to replace FILE only after a fresh check has found that it's none of the run's other files, and is missing, empty or a copy of the list.
 
-Telling which event is on a line, and which lines are events, comments and old grades, is only tested. So are the bytes of a list that has grades, that it's given the board that the CSV was saved from, that the CSV resumes on it, recognizing a copy or another name for a file, the check before the screen opens, and the counts.
+Telling which event is on a line, and which lines are events, comments and old grades, is only tested. So are recognizing a copy or another name for a file, the check before the screen opens, the counts, that the graded list has the same pairings as the CSV, and that the CSV resumes on it.
 
 ## What's checked as it runs
 The program can write only the `--out` and `--graded` files, by the limits in package.stet. With `--graded`, it doesn't start unless the list has the same events without its old grades. Pairing, sharing and removing check that their grade or event is still there. If a bug breaks that, the key is undone and an error is shown.
