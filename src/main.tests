@@ -376,8 +376,8 @@ fn type_cell(line: Int, column: Str, text: Str) {
 }
 
 // Returns the number, clip and scene of each saved event that has this status.
-fn saved_events(status: Str) -> List<Text> {
-  saved_rows(status).map(cells => "{cells[1]}|{cells[3]}|{cells[8]}")
+fn saved_events(status: Str, file: Str = "out.csv") -> List<Text> {
+  saved_rows(status, file).map(cells => "{cells[1]}|{cells[3]}|{cells[8]}")
 }
 
 test "a grade or a scene that's typed into the file is erased only on request" with scenarios {
@@ -834,5 +834,73 @@ test "a take that's in two scenes is filled in one, and its CSV resumes" with sc
     expect quit(process) == 0
     expect run_keys(graded_arguments) == "gradematch: g.edl: 2 of 7 events graded\n"
     expect_pairs(["002 a001c0 12", "005 a001c0 12"])
+  })
+}
+
+// Returns the number, clip and scene of each event that a first run finds in this list.
+fn events_in(list: [u8]) -> List<Text> {
+  write_file("reel1.edl", list)
+  _ = run_keys(arguments)
+  events = saved_events("unmatched event")
+  scenarios.remove_file("out.csv")
+  events
+}
+
+// The saved work opens on the graded list without a message, and stays as it is.
+fn expect_resumes_on_graded_list() {
+  saved = read_file("o.csv")
+  expect run_keys("--out o.csv g.edl grades.ccc") == "" and read_file("o.csv") == saved
+}
+
+test "f passes over a picture whose sound is from the scene" with scenarios {
+  with_example(() => {
+    process = start_on("""
+      001  A001 V C 09:00:00:00 09:00:02:00 01:00:00:00 01:00:02:00
+      * FROM CLIP NAME: 12-1 Kitchen
+      002  A002 V C 21:00:00:00 21:00:02:00 01:00:02:00 01:00:04:00
+      * FROM CLIP NAME: 14-1 Street
+      002  S001 A C 09:00:02:00 09:00:04:00 01:00:02:00 01:00:04:00
+      * FROM CLIP NAME: 12-1.wav
+      * SCENE: 12
+      """)
+    process.type_text("\rkitchen\r{up}sf")
+    expect_pairs(["001 a001c0 12"])
+    expect quit(process) == 0 and saved_events("unmatched event", "o.csv") == ["002|14-1 Street|14"]
+  })
+}
+
+test "pictures aren't named after their sound, or made one take by it" with scenarios {
+  with_example(() => {
+    list = """
+      001  A001 V  C     09:00:00:00 09:00:02:00 01:00:00:00 01:00:02:00
+      * SCENE: 12
+      001  MUS  A  C     00:00:00:00 00:00:02:00 01:00:00:00 01:00:02:00
+      * FROM CLIP NAME: Theme.wav
+      002  A001 V  C     11:00:00:00 11:00:02:00 01:00:02:00 01:00:04:00
+      * SCENE: 12
+      002  MUS  A  C     00:00:02:00 00:00:04:00 01:00:02:00 01:00:04:00
+      * FROM CLIP NAME: Theme.wav
+      003  A001 V  C     11:00:02:00 11:00:02:00 01:00:04:00 01:00:04:00
+      003  A002 V  D 024 21:00:00:00 21:00:02:00 01:00:04:00 01:00:06:00
+      003  S001 A  C     11:00:02:00 11:00:02:00 01:00:04:00 01:00:04:00
+      003  S002 A  D 024 21:00:00:00 21:00:02:00 01:00:04:00 01:00:06:00
+      * FROM CLIP NAME: 12-1 Kitchen
+      * TO CLIP NAME: 14-1 Street
+      * FROM CLIP NAME: room.wav
+      * TO CLIP NAME: traffic.wav
+      004  A003 V  C     22:00:00:00 22:00:02:00 01:00:06:00 01:00:08:00
+      004  A003 AA C     22:00:00:00 22:00:02:00 01:00:06:00 01:00:08:00
+      * FROM CLIP NAME: Hall
+      * SCENE: 15
+      """
+    expect events_in(list) == ["001||12", "002||12", "003|14-1 Street|14", "004|Hall|15"]
+
+    process = start(graded_arguments)
+    press(process, "\ra001\r{up}t", "There's no event to add")
+    process.type_text("{down}\rhall\r")
+    expect_pairs(["001 a001c0", "004 b001_TOM"])
+    expect quit(process) == 0
+    expect read_file("g.edl") == with_below(list, [(2, a001c0), (17, b001_tom)])
+    expect_resumes_on_graded_list()
   })
 }
