@@ -474,3 +474,76 @@ test "every event is on a line, and a repeat is the same shot" (layouts: List<La
   expect read_events(lines.join("\n")).all(event => keys.has(event.key()))
   expect read_line_keys(doubled.join("\n")).values() == keys.flat_map(key => List.filled(2, key))
 }
+
+// The ways that picture is written under one number. Each line is a reel, a track and a transition.
+table Shape        | lines: Str {
+  cut              | "A V C"
+  repeated_cut     | "A V C, A V C"
+  two_cuts         | "A V C, B V C"
+  black            | "BL V C"
+  dissolve         | "A V C, B V D 030"
+  wipe             | "A V C, B V W001 030"
+  fade_in          | "BL V C, B V D 030"
+  fade_out         | "A V C, BL V D 030"
+  incoming_only    | "B V D 030"
+  key              | "A V K B, B V K 000"
+  foreground_first | "B V K 000, A V K B"
+  black_key        | "A V K B, BL V K 000"
+  key_over_black   | "BL V K B, B V K 000"
+}
+
+table SoundShape | lines: Str {
+  cut            | "S A C"
+  two_tracks     | "S A C, S A2 C"
+  crossfade      | "S AA C, T AA D 030"
+}
+
+fn event_lines(lines: Str) -> List<Text> { lines.split(',').map(line => "1 {line} {times}") }
+
+table comment_start(label: Label) -> Str {
+  :from_clip => "* FROM CLIP NAME:"
+  :to_clip   => "* TO CLIP NAME:"
+  :key_clip  => "* KEY CLIP NAME:"
+  :scene     => "* SCENE:"
+}
+
+// Each comment's value is its owner and its position, so it shows where it came from.
+fn comment_lines(labels: [Label], owner: Str) -> List<Text> {
+  List.filled_by(labels.size, at => "{comment_start(labels[at])} {owner}{at}")
+}
+
+// A comment that counts under any picture, as a key's name doesn't.
+type FirstLabel = Label where it is not :key_clip
+
+// The summary of a list that may have no events.
+fn events_of(lines: [Text]) -> List<Text> {
+  summary(lines.map(line => line[..])) catch :no_events { [] }
+}
+
+test "sound with comments of its own changes no picture, above it or below" (
+  first: FirstLabel,
+  rest: List<Label>,
+  sound_shape: SoundShape,
+  sound_labels: List<Label>,
+) {
+  labels: List<Label> = [first] + rest.first_items(4)
+  picture = event_lines(each(Shape.all).lines) + comment_lines(labels, "picture")
+  sound = event_lines(sound_shape.lines) + comment_lines(sound_labels + [first], "sound")
+  expect events_of(each(picture + sound, sound + picture)) == events_of(picture)
+}
+
+test "in comments that it shares with sound, a picture takes only the first name of each kind" (
+  labels: List<Label>,
+  sound_shape: SoundShape,
+) {
+  (picture, sound) = (event_lines(each(Shape.all).lines), event_lines(sound_shape.lines))
+  comments = comment_lines(labels, "shared")
+  var own = List<Text>()
+  for at, label in labels {
+    if label is :scene or labels.find(label) == at { own.push(comments[at]) }
+  }
+
+  for at in 0..=picture.size {
+    expect events_of(picture[..at] + sound + picture[at..] + comments) == events_of(picture + own)
+  }
+}
