@@ -17,6 +17,7 @@
 11. Writing the graded list never changes an input, the CSV or any unrelated file.
 12. `t` never takes an event from another grade, and never unpairs anything.
 13. `t` grades only events of a take that the grade was already on.
+14. A picture never takes a name or a scene that the rules of reading give to sound, to another clip or to no event.
 
 ## Other rules
 Reading
@@ -24,6 +25,7 @@ Reading
 - An event's scene is its `* SCENE:` comment, or else the number of a slate-style clip name. No grade can be shared across an event that has neither.
 - In a clip name, 12A is in scene 12, since the letter is a setup. A comment is taken as it's written, so there 12A and 12 differ.
 - `27-01-07`, `5D_01` and `101_12_3` count as slates, and give scenes 27, 5 and 101.
+- Sound shares a picture's comments if it has the same number and no name or scene comment comes between their lines, whichever is first. An empty name or scene comment counts for that, and an empty name counts as the first of its kind.
 - In a dissolve or a wipe, a `* SCENE:` comment between the two clip names is the outgoing clip's. Anywhere else it's the incoming clip's.
 - `* KEY CLIP NAME:` names a key's foreground, which is the latest `K`, `K O` or `KO` picture line above it in its event. With no such line it's ignored. `* FROM CLIP NAME:` names the background, whichever line comes first.
 - In a key, a `* SCENE:` comment between the two names is the background's. Anywhere else it's the foreground's, unless that's black and has no name. If each line has its own comments just below it, a scene is that line's.
@@ -62,7 +64,7 @@ Saving and resuming
 The graded list
 - A grade is an `*ASC_SOP` and an `*ASC_SAT` line, below its event's line and above the next event line of any number or track. It follows the last comment or `M2` line that's kept there, or else the event's line.
 - A shared grade is written for each of its events, and an event that's listed twice or a line that's repeated gets its grade each time. Sound, black and lines with no length get none.
-- Identical lines that have different clip names take those names in order. If there are more lines than names, the first name has the extra lines.
+- Identical lines that have different clip names take those names in order. If there are more lines than names, the first name has the extra lines. If they share their comments with sound, it has them all.
 - An old grade comment begins `ASC_SOP`, `ASC_SAT` or `ASC_CC_XML`, in any case and with any spaces around its `*`. A byte-order mark that starts the file stays, even if its line goes.
 - The rest is copied byte for byte, from the list as it was when the run began. New lines end as its first line does, or with LF if that has no ending. A last line with no ending is given one only if a grade follows it.
 - FILE is never the edit list, a grade file or the CSV, by any spelling or link, even a link to a CSV that isn't there yet. Nor is it a folder, a pipe or a device. `--drop-stale` doesn't lift any check on FILE.

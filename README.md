@@ -22,6 +22,8 @@ It reads one CMX 3600 EDL, and any number of ASC CDL files (.cdl, .ccc or .cc). 
 
 An event's scene comes from a `* SCENE: 12` comment in the EDL, or else from a clip name that starts with a slate, such as `12A-3`. **Other names can look like slates:** `101_12_3` gives scene 101, even if that's an episode, and `f` trusts it. A `* SCENE:` comment overrides the name.
 
+Sound may have its picture's number. Once the picture has a name or scene comment below it, the comments that follow only sound lines are the sound's. **Where picture and sound lines share one run of comments,** the picture takes the first name of each kind, and the scenes as if there were no sound, even if they were written for the sound. To keep them apart, put the picture's comments just below its own line.
+
 A key is two events. `* FROM CLIP NAME:` names its background and `* KEY CLIP NAME:` its foreground. A `* SCENE:` comment between the two names is the background's, and anywhere else the foreground's.
 
 ## The rest of a take

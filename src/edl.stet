@@ -54,7 +54,7 @@ fn read_cut(text: Str) -> Cut {
       if parse_comment(comment) is some(parsed) { group.add_comment(parsed) }
     } else if line.get(0) is some('0'..='9') {
       parsed = parse_event(line) else fail ReadError.bad_event(index + 1)
-      if group.shots.last()?.number != parsed.event.number { group.finish(edit cut) }
+      if group.number != parsed.event.number { group.finish(edit cut) }
       group.add(parsed, index)
     }
   }
@@ -210,6 +210,7 @@ fn parse_comment(comment: Str) -> Comment? {
 
 // The lines that have one number. A dissolve, a wipe or a key has two, and then its comments.
 type Group {
+  number: Text? = none,
   // The lines that have picture.
   shots: List<Event> = [],
   // The comments since the latest line.
@@ -217,6 +218,8 @@ type Group {
   // The lines with picture that are just above those comments, and any repeats among them.
   lines: List<EventLine> = [],
   repeats: List<Repeat> = [],
+  // Whether a line with only sound is just above those comments too.
+  has_sound: Bool = false,
   runs: List<Run> = [],
   // The position of the foreground, if the latest shots are a key.
   foreground: Size? = none,
@@ -230,11 +233,14 @@ type Repeat { event: Event, run: Size }
 
 fn Group.add(edit self, line: EventLine, position: Size) {
   if not @comments.is_empty() { @apply_comments() }
-  if @lines.last() == line {
+  @number = line.event.number
+  if not line.has_picture {
+    @has_sound = true
+  } else if @lines.last() == line {
     run = @runs.size - 1
     @runs[run].lines.push(position)
     @repeats.push(Repeat { event: line.event, run })
-  } else if line.has_picture {
+  } else {
     if line.is_foreground() {
       @foreground = @shots.size
     } else {
@@ -250,9 +256,14 @@ fn Group.add(edit self, line: EventLine, position: Size) {
   }
 }
 
-// A key's name is left out where there's no key, so that it can't part a line from its repeat.
 fn Group.add_comment(edit self, take comment: Comment) {
-  if comment.label is not :key_clip or @foreground is not none { @comments.push(comment) }
+  // A key's name is left out where there's no key, so that it can't part a line from its repeat.
+  if comment.label is :key_clip and @foreground is none { return }
+
+  // Where picture and sound share their comments, a second name of one kind is the sound's.
+  is_shared_name = @has_sound and comment.label is not :scene
+  if is_shared_name and @comments.any(earlier => earlier.label == comment.label) { return }
+  @comments.push(comment)
 }
 
 // Moves the shots to the cut, with their names and scenes, and leaves the group empty.
@@ -272,10 +283,15 @@ fn Group.finish(edit self, edit cut: Cut) {
 
 fn Group.apply_comments(edit self) {
   comments = replace(edit @comments, [])
-  has_transition = replace(edit @lines, []).any(line => line.transition != "C")
+  lines = replace(edit @lines, [])
   var repeats = replace(edit @repeats, [])
-  last = Size.of(@shots.size - 1) else return
+  @has_sound = false
 
+  // Comments that follow only sound are the sound's.
+  if lines.is_empty() { return }
+
+  has_transition = lines.any(line => line.transition != "C")
+  last = @shots.size - 1
   names = NamePositions {
     from: comments.find_where(comment => comment.label is :from_clip),
     to: comments.find_where(comment => comment.label is :to_clip),

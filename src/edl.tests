@@ -547,3 +547,9 @@ test "in comments that it shares with sound, a picture takes only the first name
     expect events_of(picture[..at] + sound + picture[at..] + comments) == events_of(picture + own)
   }
 }
+
+test "a picture with an empty name doesn't take its sound's" {
+  (picture, sound, empty) = ("1 A V C {times}", "1 S A C {times}", "* FROM CLIP NAME:")
+  above = each([picture, empty, sound], [picture, sound, empty])
+  expect summary([above[0], above[1], above[2], "* FROM CLIP NAME: theme.wav"]) == ["1|A||-"]
+}

@@ -892,6 +892,7 @@ test "pictures aren't named after their sound, or made one take by it" with scen
       004  A003 AA C     22:00:00:00 22:00:02:00 01:00:06:00 01:00:08:00
       * FROM CLIP NAME: Hall
       * SCENE: 15
+
       """
     expect events_in(list) == ["001||12", "002||12", "003|14-1 Street|14", "004|Hall|15"]
 
