@@ -905,3 +905,31 @@ test "pictures aren't named after their sound, or made one take by it" with scen
     expect_resumes_on_graded_list()
   })
 }
+
+const fades = """
+  001  A001 V C     09:00:00:00 09:00:02:00 01:00:00:00 01:00:02:00
+  001  BL   V D 024 00:00:00:00 00:00:02:00 01:00:02:00 01:00:04:00
+  * FROM CLIP NAME: Kitchen
+  * SCENE: 12
+  * TO CLIP NAME: Black
+  * SCENE: 13
+  002  BL   V C     00:00:00:00 00:00:00:00 01:00:04:00 01:00:04:00
+  002  A002 V D 024 21:00:00:00 21:00:02:00 01:00:04:00 01:00:06:00
+  * FROM CLIP NAME: Black
+  * SCENE: 12
+  * TO CLIP NAME: 14-1 Street
+  """
+
+fn without_line(list: Str, number: Int) -> Text {
+  lines = list.lines()
+  (lines[..number - 1] + lines[number..]).join("\n")
+}
+
+test "a scene between a fade's names is the outgoing clip's, or nobody's" with scenarios {
+  with_example(() => {
+    street = "002|14-1 Street|14"
+    expect events_in(fades) == ["001|Kitchen|12", street]
+    expect events_in(without_line(fades, 7)) == ["001|Kitchen|12", street]
+    expect events_in(without_line(fades, 4)) == ["001|Kitchen|13", street]
+  })
+}
