@@ -553,3 +553,62 @@ test "a picture with an empty name doesn't take its sound's" {
   above = each([picture, empty, sound], [picture, sound, empty])
   expect summary([above[0], above[1], above[2], "* FROM CLIP NAME: theme.wav"]) == ["1|A||-"]
 }
+
+type Outgoing = picture | black | no_line
+type SceneCount = Int where 0 <= it <= 2
+
+data DissolveLayout {
+  outgoing: Outgoing,
+  is_to_black: Bool,
+  is_wipe: Bool,
+  // Before the two names, between them and after them.
+  scene_counts: (SceneCount, SceneCount, SceneCount),
+  has_comments_below_each_line: Bool,
+  shares_number_with_cut: Bool,
+  is_listed_twice: Bool,
+}
+
+test "each side of a dissolve gets only its own scenes, even if the other is black or missing" (
+  layout: DissolveLayout,
+) {
+  (before, between, after) = layout.scene_counts
+  scenes = [("before", before), ("between", between), ("after", after)].map(
+    ((owner, count)) => comment_lines(List.filled(count, Label.scene), owner)
+  )
+  outgoing_line: List<Text> = match layout.outgoing {
+    :picture => event_lines("A V C")
+    :black => event_lines("BL V C")
+    :no_line => []
+  }
+
+  reel = if layout.is_to_black { "BL" } else { "B" }
+  incoming_line = event_lines("{reel} V {if layout.is_wipe { "W001" } else { "D" }} 030")
+  outgoing_comments = ["* FROM CLIP NAME: out"] + scenes[1]
+  incoming_comments = ["* TO CLIP NAME: in"] + scenes[2]
+  var lines = if layout.has_comments_below_each_line and not outgoing_line.is_empty() {
+    outgoing_line + outgoing_comments + incoming_line + scenes[0] + incoming_comments
+  } else {
+    outgoing_line + incoming_line + scenes[0] + outgoing_comments + incoming_comments
+  }
+
+  if layout.is_listed_twice { lines = lines + lines }
+
+  outside = if after > 0 {
+    "after{after - 1}"
+  } else if before > 0 {
+    "before{before - 1}"
+  } else {
+    "-"
+  }
+
+  outgoing_scene = if between > 0 { "between0" } else if layout.is_to_black { outside } else { "-" }
+  var expected = List<Text>()
+  if layout.shares_number_with_cut {
+    lines = event_lines("C V C") + ["* FROM CLIP NAME: cut", "* SCENE: 4"] + lines
+    expected.push("1|C|cut|4")
+  }
+
+  if layout.outgoing is :picture { expected.push("1|A|out|{outgoing_scene}") }
+  if not layout.is_to_black { expected.push("1|B|in|{outside}") }
+  expect events_of(lines) == expected
+}
