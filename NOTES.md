@@ -26,7 +26,7 @@ Reading
 - In a clip name, 12A is in scene 12, since the letter is a setup. A comment is taken as it's written, so there 12A and 12 differ.
 - `27-01-07`, `5D_01` and `101_12_3` count as slates, and give scenes 27, 5 and 101.
 - Sound shares a picture's comments if it has the same number and no name or scene comment comes between their lines, whichever is first. An empty name or scene comment counts for that, and an empty name counts as the first of its kind.
-- In a dissolve or a wipe, a `* SCENE:` comment between the two clip names is the outgoing clip's. Anywhere else it's the incoming clip's.
+- In a dissolve or a wipe, the first `* SCENE:` comment below `FROM CLIP NAME` and above `TO CLIP NAME` is the outgoing clip's, and no later one replaces it. If that clip is black or has no line, it goes to no event. A line above that already has another name isn't that clip's. Anywhere else a scene is the incoming clip's, or in a fade to black with none between its names, the picture's.
 - `* KEY CLIP NAME:` names a key's foreground, which is the latest `K`, `K O` or `KO` picture line above it in its event. With no such line it's ignored. `* FROM CLIP NAME:` names the background, whichever line comes first.
 - In a key, a `* SCENE:` comment between the two names is the background's. Anywhere else it's the foreground's, unless that's black and has no name. If each line has its own comments just below it, a scene is that line's.
 - A clip name that starts with a date, such as `07.01.2027` or `2027-01-07`, gives no scene.

@@ -144,6 +144,9 @@ fn EventLine.is_foreground(self) -> Bool {
   code.starts_with("K") and not code.starts_with("KB")
 }
 
+// A wipe is read as a dissolve is.
+fn EventLine.is_dissolve(self) -> Bool { @transition.get(0) is some('D' | 'W') }
+
 fn parse_event(line: Str) -> EventLine? {
   words = line.words().list()
   if words.size < 8 { return none }
@@ -225,6 +228,10 @@ type Group {
   foreground: Size? = none,
   // The position of the latest shot that isn't a foreground.
   background: Size? = none,
+  // The position of the earliest shot that those comments may be about.
+  first: Size = 0,
+  // The first scene that each shot got below a FROM CLIP NAME and above any TO, by its position.
+  scenes_below_names: Map<Size, Text> = Map(),
 }
 
 // The positions of a picture line and its repeats, and of the shots that they turned out to be.
@@ -241,6 +248,12 @@ fn Group.add(edit self, line: EventLine, position: Size) {
     @runs[run].lines.push(position)
     @repeats.push(Repeat { event: line.event, run })
   } else {
+    if @lines.is_empty() {
+      // A dissolve's outgoing line may have had comments of its own.
+      is_continued = line.is_dissolve() and @foreground is none and not @shots.is_empty()
+      @first = if is_continued { @shots.size - 1 } else { @shots.size }
+    }
+
     if line.is_foreground() {
       @foreground = @shots.size
     } else {
@@ -291,11 +304,17 @@ fn Group.apply_comments(edit self) {
   if lines.is_empty() { return }
 
   has_transition = lines.any(line => line.transition != "C")
+  is_dissolve = lines.any(line => line.is_dissolve())
   last = @shots.size - 1
   names = NamePositions {
     from: comments.find_where(comment => comment.label is :from_clip),
     to: comments.find_where(comment => comment.label is :to_clip),
     key: comments.find_where(comment => comment.label is :key_clip),
+  }
+
+  // A line that already has another name isn't the outgoing clip's.
+  if names.from is some(from) and not ["", comments[from].value].has(@shots[@first].clip) {
+    @first += 1
   }
 
   var key_name: Text? = none
@@ -315,10 +334,18 @@ fn Group.apply_comments(edit self) {
         @shots[last].clip = comment.value
       }
       :key_clip => key_name = comment.value
-      :scene => if @find_scene_owner(position, names) is some(at) {
+      :scene => if @find_scene_owner(position, names, is_dissolve) is some(at) {
         @shots[at].scene = comment.value
+        if names.from is some(from) and from < position < (names.to else comments.size) {
+          _ = @scenes_below_names.get_or_insert(at, comment.value)
+        }
       }
     }
+  }
+
+  // Nothing replaces a scene that's between a dissolve's two names.
+  if is_dissolve and names.to is not none and @find_outgoing() is some(at) {
+    if @scenes_below_names.get(at) is some(scene) { @shots[at].scene = scene }
   }
 
   // This comes last, since another name may have gone to the foreground for want of a background.
@@ -342,22 +369,29 @@ type NamePositions { from: Size?, to: Size?, key: Size? }
 
 // Returns the shot that the scene comment at this position was written for. Between two names,
 // that's the background or the outgoing clip.
-fn Group.find_scene_owner(self, position: Size, names: NamePositions) -> Size? {
+fn Group.find_scene_owner(self, position: Size, names: NamePositions, is_dissolve: Bool) -> Size? {
   if names.from is some(from) {
     if names.key is some(key) and min(from, key) < position < max(from, key) { return @background }
-    if names.to is some(to)
-        and from < position < to
-        and find_last_shot(@shots[..@shots.size - 1]) is some(outgoing) {
-      return outgoing
+    if names.to is some(to) and from < position < to {
+      // Under a cut, the second name is the sound's.
+      outgoing = @find_outgoing()
+      if is_dissolve or outgoing is not none { return outgoing }
     }
   }
 
-  // Black takes a scene from the background only if it has been named as a clip.
-  if @foreground is some(at) and (names.key is not none or not @shots[at].is_black()) { return at }
-  find_last_shot(@shots)
+  if @foreground is some(at) {
+    // Black takes a scene from the background only if it has been named as a clip.
+    return if names.key is none and @shots[at].is_black() { @background } else { at }
+  }
+
+  @first + try @shots[@first..].find_last_where(shot => not shot.is_black())
 }
 
-fn find_last_shot(shots: [Event]) -> Size? { shots.find_last_where(shot => not shot.is_black()) }
+// Returns none if the outgoing clip is black, or has no line.
+fn Group.find_outgoing(self) -> Size? {
+  at = @shots.size - 2
+  if at < @first or @shots[at].is_black() { none } else { at }
+}
 
 // Returns the scene of a clip that's named after its slate, as 12 is for "12A-3" or "SC012_TK3".
 // The sizes are kept short so that a camera's name or a year isn't taken for a scene.
