@@ -933,3 +933,22 @@ test "a scene between a fade's names is the outgoing clip's, or nobody's" with s
     expect events_in(without_line(fades, 4)) == ["001|Kitchen|13", street]
   })
 }
+
+test "a joined list's heading gives no scene to the event above, and gets no grade" with scenarios {
+  with_example(() => {
+    list = """
+      TITLE: REEL 1
+      001  A001 V C 09:00:00:00 09:00:02:00 01:00:00:00 01:00:02:00
+      * FROM CLIP NAME: 12-1 Kitchen
+      TITLE: REEL 2
+      * SCENE: 40
+      001  A002 V C 21:00:00:00 21:00:02:00 02:00:00:00 02:00:02:00
+      * FROM CLIP NAME: 14-1 Street
+
+      """
+    expect events_in(list) == ["001|12-1 Kitchen|12", "001|14-1 Street|14"]
+    _ = run_keys(graded_arguments, "\rkitchen\r")
+    expect read_file("g.edl") == with_below(list, [(3, a001c0)])
+    expect_resumes_on_graded_list()
+  })
+}
