@@ -612,3 +612,17 @@ test "each side of a dissolve gets only its own scenes, even if the other is bla
   if not layout.is_to_black { expected.push("1|B|in|{outside}") }
   expect events_of(lines) == expected
 }
+
+test "two lists that are joined have just the events of each, whatever is in the heading" (
+  shapes: (Shape, Shape),
+  labels: (List<Label>, List<Label>),
+  heading: List<Label>,
+) {
+  first = event_lines(shapes.0.lines) + comment_lines(labels.0, "first")
+  second = (event_lines(shapes.1.lines) + comment_lines(labels.1, "second")).map(
+    line => line.replace("10:00:", "11:00:")
+  )
+  title: Text = each("TITLE: REEL 2", "TITLE:", " Title : 2", "\u{feff}TITLE:   A: B")
+  expect events_of(first + [title] + comment_lines(heading, "heading") + second)
+    == events_of(first) + events_of(second)
+}

@@ -99,6 +99,7 @@ table Filler | text: Str                        | is_note: Bool | is_kept: Bool 
   old_sat    | " * asc_sat 0.5"                 | false         | false
   blank      | ""                               | false         | true
   mode       | "FCM: NON-DROP FRAME"            | false         | true
+  title      | "TITLE: REEL 2"                  | false         | true
   unknown    | "M20 >>> SOURCE A"               | false         | true
 }
 
@@ -141,7 +142,8 @@ fn draw(entries: [Entry]) -> Drawn {
       if event == drawn.fates.size { drawn.fates.push(fate) }
       drawn.lines.append([line] + fillers.map(filler => Text(filler.text)))
 
-      var kept = fillers.filter(filler => filler.is_kept), below = List<Text>()
+      var kept = fillers.filter(filler => filler.is_kept)
+      var below = kept.split_off(kept.find(:title) else kept.size).map(filler => Text(filler.text))
       while kept.last() is some(last) and not last.is_note {
         below.insert(0, last.text)
         _ = kept.pop()
