@@ -29,6 +29,7 @@ Reading
 - In a dissolve or a wipe, the first `* SCENE:` comment below `FROM CLIP NAME` and above `TO CLIP NAME` is the outgoing clip's, and no later one replaces it. If that clip is black or has no line, it goes to no event. A line above that already has another name isn't that clip's. Anywhere else a scene is the incoming clip's, or in a fade to black with none between its names, the picture's.
 - `* KEY CLIP NAME:` names a key's foreground, which is the latest `K`, `K O` or `KO` picture line above it in its event. With no such line it's ignored. `* FROM CLIP NAME:` names the background, whichever line comes first.
 - In a key, a `* SCENE:` comment between the two names is the background's. Anywhere else it's the foreground's, unless that's black and has no name. If each line has its own comments just below it, a scene is that line's.
+- A `TITLE:` line, in any case, ends the event above it. Comments between it and the next event line belong to no event.
 - A clip name that starts with a date, such as `07.01.2027` or `2027-01-07`, gives no scene.
 - A line that starts with a digit and isn't an event stops the program, as does a grade file that's damaged or has no grade. A grade with two different slopes, offsets, powers or saturations is damaged. So is one whose SOPNode or SatNode has numbers under another name, such as `<slope>`, unless they're a description.
 - A grade file that's named twice is read once, however its folder is spelled. Files with one name in different folders are all read, and so is a link with a name of its own. That's a second copy of its grades, and each copy can go on an event.
@@ -62,7 +63,7 @@ Saving and resuming
 - The exit code is 0 after `q`, 130 after Ctrl-C, 2 for a wrong command line and 1 for any other failure.
 
 The graded list
-- A grade is an `*ASC_SOP` and an `*ASC_SAT` line, below its event's line and above the next event line of any number or track. It follows the last comment or `M2` line that's kept there, or else the event's line.
+- A grade is an `*ASC_SOP` and an `*ASC_SAT` line, below its event's line and above the next `TITLE:` line or event line of any number or track. It follows the last comment or `M2` line that's kept there, or else the event's line.
 - A shared grade is written for each of its events, and an event that's listed twice or a line that's repeated gets its grade each time. Sound, black and lines with no length get none.
 - Identical lines that have different clip names take those names in order. If there are more lines than names, the first name has the extra lines. If they share their comments with sound, it has them all.
 - An old grade comment begins `ASC_SOP`, `ASC_SAT` or `ASC_CC_XML`, in any case and with any spaces around its `*`. A byte-order mark that starts the file stays, even if its line goes.

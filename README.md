@@ -103,12 +103,12 @@ These would also hold if every line or save were refused, so it's only tested th
 Comparing and replacing the file is left to Stet's library, which can miss another program's write at that same instant.
 
 **The graded list.** Where each grade belongs is proved, but writing it there, with the right numbers and the rest of the list unchanged, is only tested.
-- Each line that was found to be a paired event's is given a grade that's paired with that event. It belongs after the last comment or `M2` line above the next event line, or else just after its own line. No other grade is placed, and no event line gets two.
+- Each line that was found to be a paired event's is given a grade that's paired with that event. It belongs after the last comment or `M2` line above the next event line or `TITLE:`, or else just after its own line. No other grade is placed, and no event line gets two.
 - Splitting the list into lines loses no byte, and with no grade to place, the copy is just the lines that aren't old grades.
 - The graded list is written only after `q`, once the CSV has been saved. If it then isn't written, the run ends with an error.
 - The program asks to replace FILE only after a fresh check has found that it's none of the run's other files, and is missing, empty or a copy of the list.
 
-Telling which event is on a line, and which lines are events, comments and old grades, is only tested. So are recognizing a copy or another name for a file, the check before the screen opens, the counts, that the graded list has the same pairings as the CSV, and that the CSV resumes on it.
+Telling which event is on a line, and which lines are events, titles, comments and old grades, is only tested. So are recognizing a copy or another name for a file, the check before the screen opens, the counts, that the graded list has the same pairings as the CSV, and that the CSV resumes on it.
 
 ## What's checked as it runs
 The program can write only the `--out` and `--graded` files, by the limits in package.stet. With `--graded`, it doesn't start unless the list has the same events without its old grades. Pairing, sharing and removing check that their grade or event is still there. If a bug breaks that, the key is undone and an error is shown.

@@ -56,11 +56,18 @@ fn read_cut(text: Str) -> Cut {
       parsed = parse_event(line) else fail ReadError.bad_event(index + 1)
       if group.number != parsed.event.number { group.finish(edit cut) }
       group.add(parsed, index)
+    } else if is_title(line) {
+      group.finish(edit cut)
     }
   }
 
   group.finish(edit cut)
   cut
+}
+
+// A title starts a list, so it ends any event above it.
+pub fn is_title(line: Str) -> Bool {
+  line.cut(':') is (name, some(_)) and name.trim().equals_no_case_ascii("TITLE")
 }
 
 // Leaves out black, lines with no length, and repeats.
@@ -300,7 +307,7 @@ fn Group.apply_comments(edit self) {
   var repeats = replace(edit @repeats, [])
   @has_sound = false
 
-  // Comments that follow only sound are the sound's.
+  // Comments that follow only sound are the sound's, and those in a heading are no event's.
   if lines.is_empty() { return }
 
   has_transition = lines.any(line => line.transition != "C")

@@ -16,7 +16,7 @@ pub type EditList {
 type Line { text: List<u8>, ending: List<u8>, kind: Kind }
 
 // A note is any other comment, or an M2 line.
-type Kind = event | old_grade | note | other
+type Kind = event | title | old_grade | note | other
 
 const byte_order_mark = "\u{feff}"
 const line_breaks = ascii_set("\r\n")
@@ -53,6 +53,7 @@ fn kind_of(text: [u8]) -> Kind {
   }
 
   if line.get(0) is some('0'..='9') { return :event }
+  if edl.is_title(line) { return :title }
   if line.words().first() == "M2" { :note } else { :other }
 }
 
@@ -106,10 +107,13 @@ fn place_grades(
     }
   }
 
-  // A conform gives each grade to the nearest event line above it. That's always the grade's own.
+  // A conform gives each grade to the nearest event line above it. That's always the grade's own,
+  // and no title comes between them.
   claim every at, grade in result {
     any event, line in lines {
-      line.kind is :event and is_under(lines, event, at) and grade_on(event, keys, grades) == grade
+      line.kind is :event
+        and is_in_event(lines, event, at)
+        and grade_on(event, keys, grades) == grade
     }
   }
 
@@ -148,18 +152,23 @@ spec fn is_under(lines: [Line], top: Int, at: Int) -> Bool {
     and every between in top + 1..=at { lines[between].kind is not :event }
 }
 
-// Returns the last note between this event line and the next, or else the event line itself.
+// True if it meets no title either.
+spec fn is_in_event(lines: [Line], top: Int, at: Int) -> Bool {
+  is_under(lines, top, at) and every between in top + 1..=at { lines[between].kind is not :title }
+}
+
+// Returns the last note above the next event line or title, or else the event line itself.
 fn grade_position(lines: [Line], event: Size) -> Size {
   require event < lines.size
-  claim is_under(lines, event, result) and (result == event or lines[result].kind is :note)
+  claim is_in_event(lines, event, result) and (result == event or lines[result].kind is :note)
   claim every at in result + 1..lines.size {
-    if is_under(lines, event, at) { lines[at].kind is not :note }
+    if is_in_event(lines, event, at) { lines[at].kind is not :note }
   }
 
   var position = event
   for at in event + 1..lines.size {
     match lines[at].kind {
-      :event => break
+      :event | :title => break
       :note => position = at
       :old_grade | :other => {}
     }
