@@ -952,3 +952,19 @@ test "a joined list's heading gives no scene to the event above, and gets no gra
     expect_resumes_on_graded_list()
   })
 }
+
+test "a key that's listed twice with no key name counts once, and is graded twice" with scenarios {
+  with_example(() => {
+    list = """
+      001  A001C003 V  K B      09:12:04:10 09:12:10:10 01:00:00:00 01:00:06:00
+      001  B001C004 V  K    000 09:58:11:02 09:58:17:02 01:00:00:00 01:00:06:00
+      * FROM CLIP NAME: 12-1 Kitchen wide
+
+      """.repeat(2)
+    expect events_in(list) == ["001|12-1 Kitchen wide|12", "001||"]
+    expect run_keys(graded_arguments, "\ra001c003\r") == "gradematch: g.edl: 1 of 2 events graded\n"
+    expect saved_rows("unmatched event", "o.csv").map(cells => cells[2]) == ["B001C004"]
+    expect read_file("g.edl") == with_below(list, [(1, a001c0), (4, a001c0)])
+    expect_resumes_on_graded_list()
+  })
+}
