@@ -626,3 +626,26 @@ test "two lists that are joined have just the events of each, whatever is in the
   expect events_of(first + [title] + comment_lines(heading, "heading") + second)
     == events_of(first) + events_of(second)
 }
+
+test "an event that's listed again below its comments counts once" (
+  first: FirstLabel,
+  rest: List<Label>,
+) {
+  labels: List<Label> = [first] + rest.first_items(4)
+  lines = event_lines(each(Shape.all).lines) + comment_lines(labels, "own")
+  expect events_of(lines + lines + lines) == events_of(lines)
+}
+
+test "two events with one number are read as they are with two, if comments part them" (
+  shapes: (Shape, Shape),
+  first: FirstLabel,
+  labels: (List<Label>, List<Label>),
+) {
+  // The line above a dissolve is its outgoing clip's, so that would be one event.
+  if shapes.1 is :incoming_only { return }
+  above = event_lines(shapes.0.lines) + comment_lines([first] + labels.0, "above")
+  below = (event_lines(shapes.1.lines) + comment_lines(labels.1, "below")).map(
+    line => line.replace("10:00:", "11:00:")
+  )
+  expect events_of(above + below) == events_of(above) + events_of(below)
+}
