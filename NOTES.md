@@ -29,6 +29,7 @@ Reading
 - In a dissolve or a wipe, the first `* SCENE:` comment below `FROM CLIP NAME` and above `TO CLIP NAME` is the outgoing clip's, and no later one replaces it. If that clip is black or has no line, it goes to no event. A line above that already has another name isn't that clip's. Anywhere else a scene is the incoming clip's, or in a fade to black with none between its names, the picture's.
 - `* KEY CLIP NAME:` names a key's foreground, which is the latest `K`, `K O` or `KO` picture line above it in its event. With no such line it's ignored. `* FROM CLIP NAME:` names the background, whichever line comes first.
 - In a key, a `* SCENE:` comment between the two names is the background's. Anywhere else it's the foreground's, unless that's black and has no name. If each line has its own comments just below it, a scene is that line's.
+- If a number is used again below a name or scene comment, the later comments don't reach the lines above, except for a dissolve's outgoing line or a key's background.
 - A `TITLE:` line, in any case, ends the event above it. Comments between it and the next event line belong to no event.
 - A clip name that starts with a date, such as `07.01.2027` or `2027-01-07`, gives no scene.
 - A line that starts with a digit and isn't an event stops the program, as does a grade file that's damaged or has no grade. A grade with two different slopes, offsets, powers or saturations is damaged. So is one whose SOPNode or SatNode has numbers under another name, such as `<slope>`, unless they're a description.

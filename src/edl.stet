@@ -359,14 +359,12 @@ fn Group.apply_comments(edit self) {
   if @foreground is some(at) and key_name is some(name) { @shots[at].clip = name }
 }
 
-// Returns the first shot that needs a name, though a key's background comes before its foreground.
+// Returns the first shot that the comments may name, though a key's background comes before its
+// foreground, even from above earlier comments.
 fn Group.find_unnamed(self) -> Size? {
-  first = try @shots.find_where(shot => shot.needs_name())
-  if first == @foreground and @background is some(at) and @shots[at].needs_name() {
-    at
-  } else {
-    first
-  }
+  unnamed = @shots[@first..].find_where(shot => shot.needs_name()).map(at => @first + at)
+  is_key_next = @foreground is not none and (unnamed is none or unnamed == @foreground)
+  if is_key_next and @background is some(at) and @shots[at].needs_name() { at } else { unnamed }
 }
 
 fn Event.needs_name(self) -> Bool { @clip.is_empty() and not @is_black() }

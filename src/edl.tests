@@ -649,3 +649,9 @@ test "two events with one number are read as they are with two, if comments part
   )
   expect events_of(above + below) == events_of(above) + events_of(below)
 }
+
+test "a name still reaches a key's background or a dissolve's outgoing line above a comment" {
+  second = "1 {each("B", "BL")} V {each("K 000", "D 030")} {times}"
+  first = "1 A V {if second.contains("K") { "K B" } else { "C" }} {times}"
+  expect summary([first, "* SCENE: 4", second, "* FROM CLIP NAME: a"])[0] == "1|A|a|4"
+}
