@@ -968,3 +968,20 @@ test "a key that's listed twice with no key name counts once, and is graded twic
     expect_resumes_on_graded_list()
   })
 }
+
+test "a mark or a Ctrl-Z hides no event of a Latin-1 list, and is copied" with scenarios {
+  with_example(() => {
+    (at_start, at_join): (Str, Str) = each(("", "\u{feff}"), ("", "\x1a"), ("\u{feff}", ""))
+    list = concat([
+      "{at_start}001  A001 V C 00:00:01:00 00:00:02:00 01:00:01:00 01:00:02:00\n",
+      "* FROM CLIP NAME: 12-1 Caf",
+      [0xe9, '\n'],
+      "{at_join}002  A002 V C 00:00:02:00 00:00:03:00 01:00:02:00 01:00:03:00\n",
+      "* FROM CLIP NAME: 14-1 Street\n* SCENE: 20\n",
+    ])
+    expect events_in(list) == ["001|12-1 Café|12", "002|14-1 Street|20"]
+    expect run_keys(graded_arguments, "\rstreet\r") == "gradematch: g.edl: 1 of 2 events graded\n"
+    expect scenarios.read_file_bytes("g.edl") == concat([list, a001c0])
+    expect_resumes_on_graded_list()
+  })
+}
