@@ -246,3 +246,39 @@ test "a list reads differently without its old grades if they have its only Lati
   events = edl.read_events(decode(bytes))
   expect EditList.new(bytes).reads_the_same_without_grades(events) == is_same
 }
+
+table Mark   | text: Str {
+  byte_order | "\u{feff}"
+  ctrl_z     | "\x1a"
+  space      | " "
+}
+
+test "marks before any lines change nothing that's read or graded, and are copied with them" (
+  marks: [List<Mark>; 11],
+  ending: Ending,
+  encoding: Encoding,
+) {
+  lines: List<Text> = [
+    "001 A V C {times}",
+    "* FROM CLIP NAME: Mára",
+    "* SCENE: 4",
+    "*ASC_SAT 2",
+    "TITLE: Mára",
+    "* SCENE: 40",
+    "002 B V C {times}",
+    "M2   B      048.0 01:00:00:00",
+    "",
+    "003 S A C {times}",
+    "* FROM CLIP NAME: theme.wav",
+  ]
+  marked = List.filled_by(lines.size, at => marks[at].map(mark => mark.text).join("") + lines[at])
+  input = encode(marked, ending, encoding)
+  expect edl.read_events(decode(input)) == edl.read_events(lines.join("\n"))
+
+  var board = board_for(input)
+  for at in 0..2 { pair_at(edit board, at) }
+  expected = marked[..3] + grade_lines(0) + marked[4..8] + grade_lines(1) + marked[8..]
+  output = graded(input, board)
+  expect output == encode(expected, ending, encoding) and EditList.new(input).is_copied_in(output)
+  expect edl.read_events(decode(output)) == edl.read_events(lines.join("\n"))
+}
