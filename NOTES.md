@@ -34,7 +34,7 @@ Reading
 - A clip name that starts with a date, such as `07.01.2027` or `2027-01-07`, gives no scene.
 - A line that starts with a digit and isn't an event stops the program, as does a grade file that's damaged or has no grade. A grade with two different slopes, offsets, powers or saturations is damaged. So is one whose SOPNode or SatNode has numbers under another name, such as `<slope>`, unless they're a description.
 - A grade file that's named twice is read once, however its folder is spelled. Files with one name in different folders are all read, and so is a link with a name of its own. That's a second copy of its grades, and each copy can go on an event.
-- A file is read as UTF-8, or else as Latin-1. UTF-16 isn't supported.
+- A file is read as UTF-8, or else as Latin-1. UTF-16 isn't supported. In either, byte-order marks and Ctrl-Z bytes at the start of an EDL's line are passed over, so a Ctrl-Z doesn't end the list.
 - A grade with no id goes by its MediaRef's file name, or else by its own file's name. A MediaRef is read only beside its grade, and if several share a parent, the last names all of its grades that have no id. A ColorCorrectionRef isn't a grade of its own.
 - A missing slope, offset, power or saturation is neutral. The others are written out with the digits that they came with.
 - Grades with the same identifier are separate grades. If their values are the same too, the `occurrence` column numbers them.
@@ -67,7 +67,7 @@ The graded list
 - A grade is an `*ASC_SOP` and an `*ASC_SAT` line, below its event's line and above the next `TITLE:` line or event line of any number or track. It follows the last comment or `M2` line that's kept there, or else the event's line.
 - A shared grade is written for each of its events, and an event that's listed twice or a line that's repeated gets its grade each time. Sound, black and lines with no length get none.
 - Identical lines that have different clip names take those names in order. If there are more lines than names, the first name has the extra lines. If they share their comments with sound, it has them all.
-- An old grade comment begins `ASC_SOP`, `ASC_SAT` or `ASC_CC_XML`, in any case and with any spaces around its `*`. A byte-order mark that starts the file stays, even if its line goes.
+- An old grade comment begins `ASC_SOP`, `ASC_SAT` or `ASC_CC_XML`, in any case and with any spaces around its `*`. A byte-order mark that starts the file stays, even if its line goes. Any other mark or Ctrl-Z stays or goes with its line.
 - The rest is copied byte for byte, from the list as it was when the run began. New lines end as its first line does, or with LF if that has no ending. A last line with no ending is given one only if a grade follows it.
 - FILE is never the edit list, a grade file or the CSV, by any spelling or link, even a link to a CSV that isn't there yet. Nor is it a folder, a pipe or a device. `--drop-stale` doesn't lift any check on FILE.
 - A copy of the same list may differ only in its grade comments, and in whether its last line has an ending. So one with other line endings, or in another encoding, isn't replaced.

@@ -48,8 +48,7 @@ type Placement { line: Size, shot: Size }
 fn read_cut(text: Str) -> Cut {
   var cut = Cut {}, group = Group {}
   for index, raw_line in text.replace("\r\n", "\n").replace("\r", "\n").lines() {
-    // Lists that have been joined may each start with a byte-order mark.
-    line = unicode.trim(raw_line.trim_prefix("\u{feff}"))
+    line = trim_line(raw_line)
     if line.strip_prefix("*") is some(comment) {
       if parse_comment(comment) is some(parsed) { group.add_comment(parsed) }
     } else if line.get(0) is some('0'..='9') {
@@ -63,6 +62,20 @@ fn read_cut(text: Str) -> Cut {
 
   group.finish(edit cut)
   cut
+}
+
+// Lists that have been joined may each start with a byte-order mark, which is three characters in
+// Latin-1, or end with a Ctrl-Z.
+const join_marks: List<Text> = ["\u{feff}", "\u{ef}\u{bb}\u{bf}", "\x1a"]
+
+// Returns a line without the spaces around it, or the marks before it.
+pub fn trim_line(line: Str) -> Str {
+  var rest = unicode.trim(line)
+  while join_marks.first_where(mark => rest.starts_with(mark)) is some(mark) {
+    rest = unicode.trim(rest[mark.size..])
+  }
+
+  rest
 }
 
 // A title starts a list, so it ends any event above it.

@@ -44,9 +44,9 @@ fn split_lines(bytes: [u8]) -> List<Line> {
 }
 
 fn kind_of(text: [u8]) -> Kind {
-  // Lists that have been joined may each start with a byte-order mark.
+  // A byte-order mark doesn't hide an old grade, even after its star.
   decoded = decode(text.replace(byte_order_mark, ""))
-  line = unicode.trim(decoded)
+  line = edl.trim_line(decoded)
   if line.strip_prefix("*") is some(comment) {
     is_grade = grade_labels.any(label => unicode.trim(comment).starts_with_no_case_ascii(label))
     return if is_grade { :old_grade } else { :note }
