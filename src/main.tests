@@ -985,3 +985,36 @@ test "a mark or a Ctrl-Z hides no event of a Latin-1 list, and is copied" with s
     expect_resumes_on_graded_list()
   })
 }
+
+// A grade that another tool has added to, with this as its third line.
+fn noted_grade(line: Str) -> Text {
+  """
+    <ColorCorrection id="A001C003" xmlns:v="urn:vendor" v:id="77">
+      <SOPNode><Slope>1.1 1 0.9</Slope></SOPNode>
+      {line}
+    </ColorCorrection>
+    """
+}
+
+test "a value outside its grade's own nodes stops the run, with its file and line" with scenarios {
+  with_example(() => {
+    line = each(
+      "<v:Monitor><v:Saturation>0</v:Saturation></v:Monitor>",
+      "<Description><Offset>1 1 1</Offset></Description>",
+      "<SatNode><v:Saturation>0</v:Saturation></SatNode>",
+    )
+    write_file("grades.ccc", noted_grade(line))
+    expect early_stop(graded_arguments).contains("grades.ccc: line 3")
+  })
+}
+
+test "another tool's id doesn't rename a grade" with scenarios {
+  with_example(() => {
+    (line, saturation): (Str, Str) =
+      each(("", "1"), ("<ASC_SAT><Saturation>0.5</Saturation></ASC_SAT>", "0.5"))
+    write_file("grades.ccc", noted_grade(line).replace("v:id", each("v:id", "xml:id")))
+    _ = run_keys(graded_arguments)
+    expect saved_rows("unmatched grade", "o.csv").map(cells => cells[9..12].join("|"))
+      == ["A001C003|(1.1 1 0.9)(0 0 0)(1 1 1)|{saturation}"]
+  })
+}
