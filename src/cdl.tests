@@ -150,3 +150,66 @@ test "a file that's cut short is refused wherever the cut is" {
     expect identifiers(collection[..size]) fails scan.ParseError { .. }
   }
 }
+
+table Prefix | text: Str {
+  plain      | ""
+  cdl        | "cdl:"
+  vendor     | "v:"
+}
+
+table Holder  | text: Str     | is_node: Bool {
+  sop_node    | "SOPNode"     | true
+  sat_node    | "SATNode"     | true
+  asc_sop     | "asc_sop"     | true
+  asc_sat     | "ASC_SAT"     | true
+  description | "Description" | false
+  monitor     | "Monitor"     | false
+  other_node  | "LUTNode"     | false
+}
+
+type Holders = List<(Prefix, Holder)> where it.size <= 2
+
+test "a value counts only directly in a node with its grade's prefix, or else it's refused" (
+  holders: Holders,
+) {
+  (grade_prefix, value_prefix) = (each(Prefix.all), each(Prefix.all))
+  neutral = Correction { identifier: "a", file: "a.cc" }
+  (name, value, expected): (Str, Str, Correction) = each(
+    ("Slope", "2 3 4", Correction { ..neutral, slope: "2 3 4" }),
+    ("Offset", "2 3 4", Correction { ..neutral, offset: "2 3 4" }),
+    ("Power", "2 3 4", Correction { ..neutral, power: "2 3 4" }),
+    ("Saturation", "2", Correction { ..neutral, saturation: "2" }),
+  )
+  var document = "\n" + wrapped(value_prefix, name, value)
+  for (prefix, holder) in holders { document = wrapped(prefix, holder.text, document) }
+  document = wrapped(grade_prefix, "ColorCorrection", document)
+
+  if holders is [(prefix, holder)] and holder.is_node and prefix == grade_prefix == value_prefix {
+    expect read_corrections(document, "a.cc") == [expected]
+  } else {
+    expect read_corrections(document, "a.cc") fails scan.ParseError { line: 2, .. }
+  }
+}
+
+fn wrapped(prefix: Prefix, name: Str, contents: Str) -> Text {
+  "<{prefix.text}{name}>{contents}</{prefix.text}{name}>"
+}
+
+test "a plain id or ref counts, whatever other attributes are around it" (
+  before: List<Prefix>,
+  after: List<Prefix>,
+) {
+  (start, name): (Str, Str) =
+    each(("<ColorCorrection", "id"), ("<ColorCorrection/><MediaRef", "ref"))
+  others = [before, after].map(prefixes => {
+    prefixes
+      .map(prefix => " {prefix.text}{if prefix is :plain { "u" } else { "" }}{name}='77'")
+      .join("")
+  })
+
+  expect identifiers("{start}{others[0]} {name}='own'{others[1]}/>") == ["own"]
+}
+
+test "with no plain id, the last one that has a prefix counts" {
+  expect identifiers(`<cdl:ColorCorrection v:id="77" cdl:id="own"/>`) == ["own"]
+}
