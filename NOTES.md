@@ -18,6 +18,7 @@
 12. `t` never takes an event from another grade, and never unpairs anything.
 13. `t` grades only events of a take that the grade was already on.
 14. A picture never takes a name or a scene that the rules of reading give to sound, to another clip or to no event.
+15. A grade's numbers come only from its own nodes.
 
 ## Other rules
 Reading
@@ -32,9 +33,10 @@ Reading
 - If a number is used again below a name or scene comment, the later comments don't reach the lines above, except for a dissolve's outgoing line or a key's background.
 - A `TITLE:` line, in any case, ends the event above it. Comments between it and the next event line belong to no event.
 - A clip name that starts with a date, such as `07.01.2027` or `2027-01-07`, gives no scene.
-- A line that starts with a digit and isn't an event stops the program, as does a grade file that's damaged or has no grade. A grade with two different slopes, offsets, powers or saturations is damaged. So is one whose SOPNode or SatNode has numbers under another name, such as `<slope>`, unless they're a description.
+- A line that starts with a digit and isn't an event stops the program, as does a grade file that's damaged or has no grade. A grade with two different slopes, offsets, powers or saturations is damaged. So is one whose SOPNode or SatNode has numbers under another name, such as `<slope>`, unless they're a description. In `ASC_SOP` or `ASC_SAT`, numbers under another name are passed over.
 - A grade file that's named twice is read once, however its folder is spelled. Files with one name in different folders are all read, and so is a link with a name of its own. That's a second copy of its grades, and each copy can go on an event.
 - A file is read as UTF-8, or else as Latin-1. UTF-16 isn't supported. In either, byte-order marks and Ctrl-Z bytes at the start of an EDL's line are passed over, so a Ctrl-Z doesn't end the list.
+- A plain `id` is a grade's identifier, whatever other attributes it has. One with a prefix, such as `cdl:id`, counts only if there's no plain one. The same goes for a MediaRef's `ref`.
 - A grade with no id goes by its MediaRef's file name, or else by its own file's name. A MediaRef is read only beside its grade, and if several share a parent, the last names all of its grades that have no id. A ColorCorrectionRef isn't a grade of its own.
 - A missing slope, offset, power or saturation is neutral. The others are written out with the digits that they came with.
 - Grades with the same identifier are separate grades. If their values are the same too, the `occurrence` column numbers them.

@@ -26,6 +26,8 @@ Sound may have its picture's number. Once the picture has a name or scene commen
 
 A key is two events. `* FROM CLIP NAME:` names its background and `* KEY CLIP NAME:` its foreground. A `* SCENE:` comment between the two names is the background's, and anywhere else the foreground's.
 
+A grade's slope, offset, power or saturation counts only directly inside its own `SOPNode`, `SatNode`, `ASC_SOP` or `ASC_SAT`, whose name may be in any letter case. The value and the node must have the same namespace prefix as the grade. **A `Slope`, `Offset`, `Power` or `Saturation` anywhere else stops the run with 1,** even in a description or another tool's notes. The program names the file and the line, and writes nothing.
+
 ## The rest of a take
 Pair a grade once, select it again and press `t`. It goes on every ungraded event that has exactly the same reel and clip name as one that it's on, whatever the timecodes. `t` marks the grade as shared, as `s` would, and one `u` takes it all back. If there's nothing to add, it says why and changes nothing.
 

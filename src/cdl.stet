@@ -41,6 +41,13 @@ pub fn read_corrections(document: Str, file: Str) -> List<Correction> {
       node = element.parent else fail misplaced(document, element)
       owner = found[node].parent else fail misplaced(document, element)
       edit correction = corrections.get(owner) else fail misplaced(document, element)
+      if not holds_values(found[node]) { fail misplaced(document, element) }
+      if element.prefix != found[owner].prefix or found[node].prefix != found[owner].prefix {
+        message =
+          "<{element.name}> and its node need the namespace prefix of their <ColorCorrection>"
+        fail scan.new(document).error_at(element.offset, message)
+      }
+
       value = numbers(document, element, if element.name == "Saturation" { 1 } else { 3 })
       if values.get_or_insert((owner, element.name), value) != value {
         message = "<{element.name}> differs from an earlier one in its <ColorCorrection>"
@@ -92,6 +99,11 @@ fn has_stray_numbers(found: [Element], element: Element) -> Bool {
 }
 
 fn is_node(element: Element) -> Bool { element.name.lower_ascii() is "sopnode" | "satnode" }
+
+// Some tools name the nodes as an edit list does.
+fn holds_values(element: Element) -> Bool {
+  is_node(element) or element.name.lower_ascii() is "asc_sop" | "asc_sat"
+}
 
 fn misplaced(document: Str, element: Element) -> scan.ParseError {
   message = "<{element.name}> isn't in a node of a <ColorCorrection>"

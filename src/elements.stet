@@ -1,13 +1,16 @@
 // Reads as much of XML as CDL files use: nested elements, their attributes and their text.
 import scan { Scanner }
 
-// Names have no namespace prefix.
+// Names are given without their namespace prefixes.
 pub data Element {
+  // This is empty if the element has none.
+  prefix: Text,
   name: Text,
   // The position of the element around this one, which always comes earlier in the list.
   parent: Size?,
   // Where its opening tag starts in the document.
   offset: Size,
+  // Of those that have one name, a plain one is kept over any that has a prefix.
   attributes: Map<Text, Text> = Map(),
   text: Text = "",
 }
@@ -32,7 +35,7 @@ pub fn read_elements(document: Str) -> List<Element> {
     } else if scanner.eat("<?") or scanner.eat("<!") {
       _ = read_through(edit scanner, ">")
     } else if scanner.eat("</") {
-      name = read_name(edit scanner)
+      (_, name) = read_name(edit scanner)
       if not (open.pop() is some(current) and elements[current].name == name) {
         fail scanner.error("</{name}> doesn't close the element that's open")
       }
@@ -58,23 +61,27 @@ pub fn read_elements(document: Str) -> List<Element> {
 fn read_opening_tag(edit scanner: Scanner, parent: Size?) -> Element {
   offset = scanner.offset()
   scanner.expect_token("<")
-  var element = Element { name: read_name(edit scanner), parent, offset }
+  (prefix, name) = read_name(edit scanner)
+  var element = Element { prefix, name, parent, offset }, plain_keys = Set<Text>()
   while scanner.skip_to_token() is some(next) and name_bytes.has(next) {
-    name = read_name(edit scanner)
+    (key_prefix, key) = read_name(edit scanner)
     scanner.expect_token("=")
     quote = if scanner.skip_to_token() == '\'' { "'" } else { "\"" }
     scanner.expect_token(quote)
-    element.attributes[name] = unescape(read_through(edit scanner, quote))
+    value = unescape(read_through(edit scanner, quote))
+    if key_prefix.is_empty() { plain_keys.add(key) }
+    if key_prefix.is_empty() or not plain_keys.has(key) { element.attributes[key] = value }
   }
 
   element
 }
 
-fn read_name(edit scanner: Scanner) -> Text {
+// Returns the namespace prefix, which may be empty, and the rest of the name.
+fn read_name(edit scanner: Scanner) -> (Text, Text) {
   name = scanner.eat_while(name_bytes)
   if name.is_empty() { fail scanner.error("expected a name") }
   (before, after_prefix) = name.cut_last(':')
-  after_prefix else before
+  if after_prefix is some(rest) { (before, rest) } else { ("", name) }
 }
 
 // Returns the text before `end`, and moves past both.

@@ -1004,7 +1004,8 @@ test "a value outside its grade's own nodes stops the run, with its file and lin
       "<SatNode><v:Saturation>0</v:Saturation></SatNode>",
     )
     write_file("grades.ccc", noted_grade(line))
-    expect early_stop(graded_arguments).contains("grades.ccc: line 3")
+    message = early_stop(graded_arguments)
+    expect message.contains("the grades in grades.ccc:") and message.contains("on line 3,")
   })
 }
 
