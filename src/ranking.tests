@@ -173,3 +173,13 @@ test "names that lowering or folding would change are found too" {
   board = Board.new([Correction { identifier: "", file: "" }], [sample_event(1, "A", clip, none)])
   expect ranked(board, 0, clip) == "1"
 }
+
+test "a circled take, or a name by a comma or a bracket, is a whole word" {
+  takes = ["12-31 Mara", "12-3* Mara", "123-1 Mara"]
+  expect ranked(board_of("x", takes.map(clip => (Text("A001C007"), Text(clip)))), 0, "12-3")
+    == "2 1 3"
+
+  names = ["12-1 Tomato insert", "12-3 Mara, Tom, Ann", "12-2 (Tom) close"]
+  listed = ranked(board_of("x", names.map(clip => (Text("A001C007"), Text(clip)))), 0, "tom")
+  expect listed is "2 3 1" | "3 2 1"
+}
