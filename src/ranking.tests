@@ -183,3 +183,33 @@ test "a circled take, or a name by a comma or a bracket, is a whole word" {
   listed = ranked(board_of("x", names.map(clip => (Text("A001C007"), Text(clip)))), 0, "tom")
   expect listed is "2 3 1" | "3 2 1"
 }
+
+// Returns every character of a Unicode category.
+fn characters_in(category: Str) -> List<Char> {
+  ranges = unicode.category_ranges(category) else panic("there's no such category")
+  var characters = List<Char>()
+  for at in 0..ranges.size by 2 {
+    for code in ranges[at]..=ranges[at + 1] {
+      characters.push(Char.of(u32(code)) else panic("that isn't a character"))
+    }
+  }
+
+  characters
+}
+
+test "every punctuation mark and symbol ends a word, and the same events match" {
+  for mark in characters_in(each("P", "S")) {
+    board = board_of("x", [("A", "atom"), ("A", "tomb"), ("A", "a{mark}tom{mark}b"), ("A", "to")])
+    expect ranked(board, 0, "tom") == "3 2 1"
+  }
+}
+
+test "a star that's typed still has to be in the name" {
+  board = board_of("x", [("A", "12-3"), ("A", "12-31*"), ("A", "12-3*")])
+  expect ranked(board, 0, "12-3*") == "3 2"
+}
+
+test "a letter, a digit or an accent doesn't end a word" {
+  board = board_of("x", [("A", "tom{each("é", "ж", "7", "\u{301}a")}"), ("A", "a tom")])
+  expect ranked(board, 0, "tom") == "2 1"
+}
