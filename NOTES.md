@@ -42,7 +42,7 @@ Reading
 - Grades with the same identifier are separate grades. If their values are the same too, the `occurrence` column numbers them.
 
 Pairing
-- Typed fragments match in any order, and case, accents and `_-./\:~` are ignored. But a name that has a fragment as whole words ranks first, and then one where it starts a word, so `12-3` finds 12_3, then 12-31, then 123-1. In a tie, an event with no grade comes first, and then the earlier one.
+- Typed fragments match in any order, and case, accents and `_-./\:~` are ignored. But a name that has a fragment as whole words ranks first, and then one where it starts a word, so `12-3` finds 12_3, then 12-31, then 123-1. For that, any punctuation or symbol ends a word, as in `12-3*` or `(Tom)`. In a tie, an event with no grade comes first, and then the earlier one.
 - With nothing typed, the picker lists every event that the grade may go on, led by those that match its identifier. Nothing is ever paired automatically.
 - Pairing an unshared grade again moves it. Replacing another grade, and removing anything, ask first.
 - A paired grade is shared across its event's scene. For an unpaired one, the editor picks an event to name the scene.

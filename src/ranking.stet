@@ -82,10 +82,11 @@ fn score_of(query: Query, name: Str) -> Score? {
   (word_score, letter_score)
 }
 
-// Puts a space before each word, so that "12A-3" becomes " 12a 3".
+// Puts a space before each word, so that "12A-3*" becomes " 12a 3".
 fn as_words(text: Str) -> Text {
+  spaced = unicode.split_where(text, char => unicode.is_punctuation_or_symbol(char)).join(" ")
   var words = ""
-  for word in replace_punctuation(text_search.fold(text), " ").words() { words.add(" {word}") }
+  for word in text_search.fold(spaced).words() { words.add(" {word}") }
   words
 }
 
