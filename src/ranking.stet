@@ -84,10 +84,24 @@ fn score_of(query: Query, name: Str) -> Score? {
 
 // Puts a space before each word, so that "12A-3*" becomes " 12a 3".
 fn as_words(text: Str) -> Text {
-  spaced = unicode.split_where(text, char => unicode.is_punctuation_or_symbol(char)).join(" ")
-  var words = ""
-  for word in text_search.fold(spaced).words() { words.add(" {word}") }
+  var words = "", is_in_word = false
+  for char in text_search.fold(text).chars {
+    if ends_word(char) {
+      is_in_word = false
+    } else {
+      if not is_in_word { words.push(' ') }
+      words.push_char(char)
+      is_in_word = true
+    }
+  }
+
   words
+}
+
+// Most characters are plain letters and digits, and it's slow to look those up.
+fn ends_word(char: Char) -> Bool {
+  char is not ('a'..='z' | '0'..='9')
+    and (char.is_space() or unicode.is_punctuation_or_symbol(char))
 }
 
 fn sort_best_first(board: Board, edit scored: List<Scored>) {
