@@ -1019,3 +1019,17 @@ test "another tool's id doesn't rename a grade" with scenarios {
       == ["A001C003|(1.1 1 0.9)(0 0 0)(1 1 1)|{saturation}"]
   })
 }
+
+test "a pairing that was saved with its sound's name or scene is stale" with scenarios {
+  with_example(() => {
+    sound = "008  S001 A C 00:00:03:00 00:00:07:00 01:00:38:00 01:00:42:00"
+    comments = "* FROM CLIP NAME: gulls.wav\n* SCENE: 12"
+    write_file("reel1.edl", edit_list.replace("Gulls", "Gulls\n{sound}\n{comments}"))
+    _ = run_keys(arguments, "\rgulls\r")
+    (column, text, kept): (Str, Str, List<Text>) =
+      each(("clip", "gulls.wav", []), ("scene", "12", ["008 a001c0"]))
+    type_cell(2, column, text)
+    expect named_lines(stop_message(arguments)) == [2]
+    expect named_lines(run_keys("--drop-stale {arguments}")) == [2] and saved_pairs() == kept
+  })
+}
