@@ -1,7 +1,7 @@
 # Notes
 
 ## Open questions
-- Should `t` grade a take that has no scene, or whose events have different scenes? It shares the grade, and a share needs a scene, so for now rules 1 and 2 win. `t` leaves out the take's events that aren't in the grade's scene, and does nothing if the grade's event has no scene. It says so, and `* SCENE:` comments in the EDL are the way round.
+None.
 
 ## Rules that must always hold
 1. A grade is attached to at most one event, unless I marked it as shared, with `s` or `t`.
@@ -27,7 +27,7 @@ Reading
 - In a clip name, 12A is in scene 12, since the letter is a setup. A comment is taken as it's written, so there 12A and 12 differ.
 - `27-01-07`, `5D_01` and `101_12_3` count as slates, and give scenes 27, 5 and 101.
 - Sound shares a picture's comments if it has the same number and no name or scene comment comes between their lines, whichever is first. An empty name or scene comment counts for that, and an empty name counts as the first of its kind.
-- In a dissolve or a wipe, the first `* SCENE:` comment below `FROM CLIP NAME` and above `TO CLIP NAME` is the outgoing clip's, and no later one replaces it. If that clip is black or has no line, it goes to no event. A line above that already has another name isn't that clip's. Anywhere else a scene is the incoming clip's, or in a fade to black with none between its names, the picture's.
+- In a dissolve or a wipe, the first `* SCENE:` comment below `FROM CLIP NAME` and above `TO CLIP NAME` is the outgoing clip's, and no later one replaces it. If that clip is black or has no line, it goes to no event. A line above that already has another name isn't that clip's. Anywhere else a scene is the incoming clip's, or in a fade to black with none between its names, the picture's. If each line has its own comments just below it, a scene below the incoming line isn't between the names.
 - `* KEY CLIP NAME:` names a key's foreground, which is the latest `K`, `K O` or `KO` picture line above it in its event. With no such line it's ignored. `* FROM CLIP NAME:` names the background, whichever line comes first.
 - In a key, a `* SCENE:` comment between the two names is the background's. Anywhere else it's the foreground's, unless that's black and has no name. If each line has its own comments just below it, a scene is that line's.
 - If a number is used again below a name or scene comment, the later comments don't reach the lines above, except for a dissolve's outgoing line or a key's background.
@@ -35,7 +35,7 @@ Reading
 - A clip name that starts with a date, such as `07.01.2027` or `2027-01-07`, gives no scene.
 - A line that starts with a digit and isn't an event stops the program, as does a grade file that's damaged or has no grade. A grade with two different slopes, offsets, powers or saturations is damaged. So is one whose SOPNode or SatNode has numbers under another name, such as `<slope>`, unless they're a description. In `ASC_SOP` or `ASC_SAT`, numbers under another name are passed over.
 - A grade file that's named twice is read once, however its folder is spelled. Files with one name in different folders are all read, and so is a link with a name of its own. That's a second copy of its grades, and each copy can go on an event.
-- A file is read as UTF-8, or else as Latin-1. UTF-16 isn't supported. In either, byte-order marks and Ctrl-Z bytes at the start of an EDL's line are passed over, so a Ctrl-Z doesn't end the list.
+- A file is read as UTF-8, or else as Latin-1. In either, byte-order marks and Ctrl-Z bytes at the start of an EDL's line are passed over, so a Ctrl-Z doesn't end the list. UTF-16 isn't supported.
 - A plain `id` is a grade's identifier, whatever other attributes it has. One with a prefix, such as `cdl:id`, counts only if there's no plain one. The same goes for a MediaRef's `ref`.
 - A grade with no id goes by its MediaRef's file name, or else by its own file's name. A MediaRef is read only beside its grade, and if several share a parent, the last names all of its grades that have no id. A ColorCorrectionRef isn't a grade of its own.
 - A missing slope, offset, power or saturation is neutral. The others are written out with the digits that they came with.

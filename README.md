@@ -20,7 +20,9 @@ It reads one CMX 3600 EDL, and any number of ASC CDL files (.cdl, .ccc or .cc). 
 | `u` | Undo |
 | `q` | Quit |
 
-An event's scene comes from a `* SCENE: 12` comment in the EDL, or else from a clip name that starts with a slate, such as `12A-3`. **Other names can look like slates:** `101_12_3` gives scene 101, even if that's an episode, and `f` trusts it. A `* SCENE:` comment overrides the name.
+An event's scene comes from a `* SCENE: 12` comment in the EDL, or else from a clip name that starts with a slate, such as `12A-3`. **Other names can look like slates:** `101_12_3` gives scene 101, even if that's an episode, and `f` trusts it. A `* SCENE:` comment overrides the name. **It goes below its event.** One that's written above, like a heading, goes to the event before, or to none if it's in a list's heading.
+
+In a dissolve, a `* SCENE:` comment between the two names is the outgoing clip's, so put the incoming clip's below `* TO CLIP NAME:`.
 
 Sound may have its picture's number. Once the picture has a name or scene comment below it, the comments that follow only sound lines are the sound's. **Where picture and sound lines share one run of comments,** the picture takes the first name of each kind, and the scenes as if there were no sound, even if they were written for the sound. To keep them apart, put the picture's comments just below its own line.
 
@@ -67,7 +69,7 @@ FILE can't be an input or the CSV, and is replaced only if it's empty or a copy 
 - **Check keys and dissolves after the conform.** Each side of a key has its own grade, and a dissolve's is below its incoming line. Not every system may take a grade for each line.
 
 ## What's proved
-**The proofs start from what was read, and reading the files is only tested.** A "scene" or a "take" below is the one that the program found, and it can be wrong. A line that isn't recognized as an event is skipped without a word, unless it starts with a digit. REVIEWS.md has known cases of both.
+**The proofs start from what was read, and reading the files is only tested.** That includes whose name or scene a comment is, and which numbers are a grade's own. A "scene" or a "take" below is the one that the program found, and it can be wrong. A line that isn't recognized as an event is skipped without a word, unless it starts with a digit. The questions in REVIEWS.md have known cases of both.
 
 **Pairing.** These hold for the pairings in memory, whatever is pressed and whatever a resumed file says:
 - A grade is attached to at most one event unless it's shared, and a shared grade only to events in its scene.
