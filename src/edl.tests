@@ -655,3 +655,19 @@ test "a name still reaches a key's background or a dissolve's outgoing line abov
   first = "1 A V {if second.contains("K") { "K B" } else { "C" }} {times}"
   expect summary([first, "* SCENE: 4", second, "* FROM CLIP NAME: a"])[0] == "1|A|a|4"
 }
+
+test "a key whose lines are listed twice above its comments counts once" (labels: List<Label>) {
+  key = event_lines(
+    each(Shape.key, Shape.foreground_first, Shape.black_key, Shape.key_over_black).lines
+  )
+  var kinds = List<Label>()
+  for label in labels { kinds.push_unique(label) }
+  comments = comment_lines(kinds, "own")
+  names = comments.filter(comment => comment.contains("CLIP NAME"))
+  twice = key + key + comments + each([], names)
+  expect events_of(twice) == events_of(key + comments)
+
+  keys = read_line_keys((key + comments).join("\n")).values()
+  placed = read_line_keys(twice.join("\n"))
+  for line in 0..4 { expect placed.get(line) == keys[line % 2] }
+}
