@@ -22,7 +22,7 @@ None.
 
 ## Other rules
 Reading
-- Sound-only events, black, and lines with no length (the outgoing side of a dissolve) aren't listed or written to the CSV. An event that's listed twice, with the same number, names and timecodes, counts once, with the first scene that's given for it. So does a line that's repeated at once, unless it has a clip name of its own.
+- Sound-only events, black, and lines with no length (the outgoing side of a dissolve) aren't listed or written to the CSV. An event that's listed twice, with the same number, names and timecodes, counts once, with the first scene that's given for it. So does a line or a key that's repeated at once, unless it has a clip name of its own.
 - An event's scene is its `* SCENE:` comment, or else the number of a slate-style clip name. No grade can be shared across an event that has neither.
 - In a clip name, 12A is in scene 12, since the letter is a setup. A comment is taken as it's written, so there 12A and 12 differ.
 - `27-01-07`, `5D_01` and `101_12_3` count as slates, and give scenes 27, 5 and 101.

@@ -88,7 +88,7 @@ Which of these changes a key makes, and to which row, is only tested. So are its
 - The pairing starts with every grade and event that it's given, in order, and with nothing paired, shared or removed. No change alters their names or values, and each one that's removed is recorded.
 - The three lists that the CSV is written from hold exactly the pairs, the grades with no event and the events with no grade, each once.
 
-Handing everything on from one of these steps to the next is only tested. So are recognizing black and sound, skipping a file that's named twice or a line that's repeated at once, and writing the lists as CSV.
+Handing everything on from one of these steps to the next is only tested. So are recognizing black and sound, skipping a file that's named twice or a line or key that's repeated at once, and writing the lists as CSV.
 
 **The picker.** With nothing typed, the ranking has every event that the grade may go on, and otherwise every one of those that matches. Each is there once. A higher score comes first, and in a tie an event with no grade does. Which names match, their scores, the order of any other tie, the highlights and the screen are only tested.
 

@@ -263,8 +263,7 @@ fn Group.add(edit self, line: EventLine, position: Size) {
   @number = line.event.number
   if not line.has_picture {
     @has_sound = true
-  } else if @lines.last() == line {
-    run = @runs.size - 1
+  } else if @find_repeated_run(line) is some(run) {
     @runs[run].lines.push(position)
     @repeats.push(Repeat { event: line.event, run })
   } else {
@@ -289,9 +288,24 @@ fn Group.add(edit self, line: EventLine, position: Size) {
   }
 }
 
+// A line may be repeated at once, and so may the two lines of a key.
+fn Group.find_repeated_run(self, line: EventLine) -> Size? {
+  if @lines.last() == line { return @runs.size - 1 }
+  [first, second] = @lines else return none
+  if first == line and first.is_foreground() != second.is_foreground() {
+    @runs.size - 2
+  } else {
+    none
+  }
+}
+
 fn Group.add_comment(edit self, take comment: Comment) {
   // A key's name is left out where there's no key, so that it can't part a line from its repeat.
   if comment.label is :key_clip and @foreground is none { return }
+
+  // A key that's repeated may have its names repeated too.
+  is_repeated_key = @foreground is not none and not @repeats.is_empty()
+  if is_repeated_key and comment.label is :from_clip and @comments.has(comment) { return }
 
   // Where picture and sound share their comments, a second name of one kind is the sound's.
   is_shared_name = @has_sound and comment.label is not :scene
@@ -343,8 +357,8 @@ fn Group.apply_comments(edit self) {
     match comment.label {
       :from_clip => if @find_unnamed() is some(at) {
         @shots[at].clip = comment.value
-      } else if repeats.pop() is some(repeat) {
-        // A repeat with a name of its own may be another shot.
+      } else if position != names.from and repeats.pop() is some(repeat) {
+        // A repeat with a name of its own, which the first can't be, may be another shot.
         @runs[repeat.run].shots.push(@shots.size)
         @shots.push(Event { ..repeat.event, clip: comment.value })
       }
