@@ -9,14 +9,35 @@ import server/scenarios {
 }
 import ./samples { with_cell }
 
+// The machine and its files
+
 const edit_list: [u8] = embed "../example/reel1.edl"
 const grades: [u8] = embed "../example/grades.ccc"
-const arguments = "-o out.csv reel1.edl grades.ccc"
 
 fn with_example(scene: fn()) {
   files = [("reel1.edl", edit_list), ("grades.ccc", grades)]
   scenarios.run(main, autostart: false, files: files, scene)
 }
+
+fn write_grade(path: Str, identifier: Str) {
+  main_host()
+    .edit_disk(disk => disk.files[path] = copy "<ColorCorrection id='{identifier}'/>".bytes)
+}
+
+fn link(target: Path, at: Path) {
+  main_host().run_function(() => file_details.make_symlink(target, at) catch e { panic("{e}") })
+}
+
+fn all_files() -> Map<Text, List<u8>> { main_host().edit_disk(disk => disk.files) }
+
+// Running the program
+
+// The CSV is o.csv in every test, and the graded list is g.edl.
+const arguments = "-o o.csv reel1.edl grades.ccc"
+const graded_arguments = "--out o.csv --graded g.edl reel1.edl grades.ccc"
+
+const up = "\x1b[A"
+const down = "\x1b[B"
 
 fn screen(process: HostProcess) -> Text {
   var pane = tui.Pane.new(80, 24, 0)
@@ -36,35 +57,117 @@ fn start(command: Str = arguments) -> HostProcess {
   process
 }
 
+// Starts a run with --graded, on this list in place of the example's.
+fn start_on(list: Str) -> HostProcess {
+  write_file("reel1.edl", list)
+  start(graded_arguments)
+}
+
 fn quit(process: HostProcess) -> Int? {
   process.type_text("q")
   process.wait_for_exit(1m)
 }
 
-fn saved_rows(status: Str, file: Str = "out.csv") -> List<List<Text>> {
-  rows = csv.rows(read_file(file) else "", ',') catch e { panic("the file is damaged: {e}") }
-  rows.filter(cells => cells[0] == status)
+// Makes a run that types the keys and quits, and returns what it said on standard error.
+fn run_keys(command: Str, keys: Str = "") -> Text {
+  process = start(command)
+  process.type_text(keys)
+  expect quit(process) == 0
+  process.stderr()
 }
 
-// Returns the event and the grade of each pair in the saved file.
-fn saved_pairs() -> List<Text> { saved_rows("paired").map(cells => "{cells[1]} {cells[9]}") }
+// Returns what the program says as it stops with 1 before its screen, with no file made or changed.
+fn refusal(command: Str, has_terminal: Bool = true) -> Text {
+  before = all_files()
+  process = start_command(command, has_terminal: has_terminal)
+  expect process.wait_for_exit(1m) == 1 and all_files() == before
+  if has_terminal { expect not process.terminal_output().contains("Grades:") }
+
+  process.stderr()
+}
+
+// The CSV
+
+// Returns these cells of each saved row that has the status, with a bar between them.
+fn saved_cells(status: Str, columns: [Str]) -> List<Text> {
+  rows = csv.rows(read_file("o.csv") else "", ',') catch e { panic("the file is damaged: {e}") }
+  [header, ..] = rows else return []
+  positions = columns.map(column => header.find(column) else panic("there's no such column"))
+  rows.filter(cells => cells[0] == status).map(cells => positions.map(at => cells[at]).join("|"))
+}
+
+fn saved_events(status: Str) -> List<Text> { saved_cells(status, ["event", "clip", "scene"]) }
+fn saved_grades(status: Str) -> List<Text> { saved_cells(status, ["grade"]) }
+
+// Returns the event, the grade and any shared scene of each pair, as in "001 a001c0 12".
+fn saved_pairs() -> List<Text> {
+  saved_cells("paired", ["event", "grade", "shared_scene"])
+    .map(pair => pair.replace("|", " ").trim())
+}
+
+// Gives a run time to save, and then expects just these pairs.
+fn expect_pairs(expected: [Text]) {
+  scenarios.wait(1s)
+  expect saved_pairs() == expected
+}
+
+// Returns the shared scene of each unmatched grade that has one.
+fn saved_shares() -> List<Text> {
+  saved_cells("unmatched grade", ["shared_scene"]).filter(scene => not scene.is_empty())
+}
+
+// Replaces one cell of the saved file, as an editor might by hand.
+fn type_cell(line: Int, column: Str, text: Str) {
+  write_file("o.csv", with_cell(read_file("o.csv") else "", line, column, text))
+}
+
+// Returns the lines of the CSV that a message names.
+fn named_lines(message: Str) -> List<Int> {
+  message.lines().filter_map(line => (try line.cut_text("o.csv line ").1).cut(':').0.to_int())
+}
 
 // Returns the identifier, occurrence and file of each grade that these files give.
 fn loaded_grades(files: Str) -> List<Text> {
-  expect quit(start("-o out.csv reel1.edl {files}")) == 0
-  saved_rows("unmatched grade").map(cells => "{cells[9]} {cells[12]} {cells[13]}")
+  _ = run_keys("-o o.csv reel1.edl {files}")
+  saved_cells("unmatched grade", ["grade", "occurrence", "grade_file"])
 }
 
-fn write_grade(path: Str, identifier: Str) {
-  main_host()
-    .edit_disk(disk => disk.files[path] = copy "<ColorCorrection id='{identifier}'/>".bytes)
+// Returns the number, clip and scene of each event that a first run finds in this list.
+fn events_in(list: [u8]) -> List<Text> {
+  write_file("reel1.edl", list)
+  _ = run_keys(arguments)
+  events = saved_events("unmatched event")
+  scenarios.remove_file("o.csv")
+  events
 }
 
-// Returns what the program says as it refuses to start.
-fn refusal(command: Str) -> Text {
-  result = run_command(command)
-  expect result.exit_code == 1
-  result.stderr
+// The graded list
+
+// These pair a001c0 with 001, the first A002C with 005 and dji0042 with 007.
+const three_pairs = "\rwide\r{down}\rstreet\r{down}\rharbor\r"
+
+const a001c0 = "*ASC_SOP (1.06 1.00 0.93)(0.004 0.000 -0.006)(0.98 1.00 1.03)\n*ASC_SAT 0.95\n"
+const b001_tom = "*ASC_SOP (1.10 1.02 0.94)(0.002 0.000 -0.004)(0.97 1.00 1.02)\n*ASC_SAT 0.95\n"
+const a002c = "*ASC_SOP (0.88 0.96 1.12)(-0.010 -0.004 0.008)(1.05 1.02 0.97)\n*ASC_SAT 0.80\n"
+const dji0042 = "*ASC_SOP (1.02 1.01 1.00)(0.000 0.000 0.003)(1.00 1.00 0.99)\n*ASC_SAT 1.10\n"
+
+// Returns the list with each text below the line that has its number.
+fn with_below(list: [u8], additions: [(Int, Str)]) -> Text {
+  var text = ""
+  for at, line in list.utf8_lossy().lines() {
+    text.add("{line}\n")
+    for (number, addition) in additions {
+      if number == at + 1 { text.add(addition) }
+    }
+  }
+
+  text
+}
+
+// The saved work opens on the graded list without a message, and stays as it is.
+fn expect_resumes_on_graded_list() {
+  saved = read_file("o.csv")
+  expect run_keys("--out o.csv g.edl grades.ccc") == "" and read_file("o.csv") == saved
 }
 
 test "the files are shown, and q quits" with scenarios {
@@ -73,7 +176,7 @@ test "the files are shown, and q quits" with scenarios {
     press(process, "", "Grades: 6 of 6 unmatched")
     press(process, "\t", "14-4 Street night")
     expect quit(process) == 0
-    expect read_file("out.csv")?.count("unmatched ") == 6 + 8
+    expect read_file("o.csv")?.count("unmatched ") == 6 + 8
   })
 }
 
@@ -83,7 +186,7 @@ test "files with one name in different folders are all read, in order" with scen
     write_grade("day2/grades.ccc", "second")
     write_grade("day3/grades.ccc", "first")
     expect loaded_grades("day1/grades.ccc day2/grades.ccc day3/grades.ccc")
-      == ["first 1 grades.ccc", "second 1 grades.ccc", "first 2 grades.ccc"]
+      == ["first|1|grades.ccc", "second|1|grades.ccc", "first|2|grades.ccc"]
   })
 }
 
@@ -92,21 +195,17 @@ test "a file that's named twice is read once, however its path is spelled" with 
   with_example(() => {
     write_grade("day1/a.cc", "first")
     write_grade("day1/b.cc", "second")
-    main_host()
-      .run_function(() => file_details.make_symlink("day1", "latest") catch e { panic("{e}") })
+    link("day1", "latest")
     again = each("day1/a.cc", "./day1/a.cc", "day1/../day1/a.cc", "latest/a.cc")
-    expect loaded_grades("day1/a.cc {again} day1/b.cc") == ["first 1 a.cc", "second 1 b.cc"]
+    expect loaded_grades("day1/a.cc {again} day1/b.cc") == ["first|1|a.cc", "second|1|b.cc"]
   })
 }
 
 test "a link with a name of its own is a grade of its own" with scenarios {
   with_example(() => {
     write_grade("day1/shot1.cc", "")
-    main_host().run_function(() => file_details.make_symlink("shot1.cc", "day1/shot2.cc") catch e {
-      panic("{e}")
-    })
-
-    expect loaded_grades("day1/shot1.cc day1/shot2.cc") == ["shot1 1 shot1.cc", "shot2 1 shot2.cc"]
+    link("shot1.cc", "day1/shot2.cc")
+    expect loaded_grades("day1/shot1.cc day1/shot2.cc") == ["shot1|1|shot1.cc", "shot2|1|shot2.cc"]
   })
 }
 
@@ -129,12 +228,17 @@ test "an edit list may be in Latin-1" with scenarios {
 
 test "it says why it can't start" with scenarios {
   with_example(() => {
-    expect refusal(arguments).contains("can't use the terminal")
-    expect refusal("{arguments} lost.cc").contains("lost.cc")
-    expect refusal("-o out.csv grades.ccc reel1.edl").contains("no picture events")
-    expect refusal("{arguments} reel1.edl").contains("can't read the grades in")
-    expect run_command("-o out.csv reel1.edl").exit_code == 2
-    expect read_file("out.csv") is none
+    for (command, reason) in [
+      (arguments, "can't use the terminal"),
+      ("{arguments} lost.cc", "lost.cc"),
+      ("-o o.csv grades.ccc reel1.edl", "no picture events"),
+      ("{arguments} reel1.edl", "can't read the grades in"),
+    ] {
+      expect refusal(command, has_terminal: false).contains(reason)
+    }
+
+    expect run_command("-o o.csv reel1.edl").exit_code == 2
+    expect read_file("o.csv") is none
   })
 }
 
@@ -204,20 +308,18 @@ test "a key that closely follows Esc isn't lost" with scenarios {
 
 test "a pairing that no longer fits is dropped only on request" with scenarios {
   with_example(() => {
-    first = start()
-    first.type_text("\r\r\r\r")
-    expect quit(first) == 0
-
+    _ = run_keys(arguments, "\r\r\r\r")
     write_file("grades.ccc", grades.replace("b001_TOM", "b001_ANN"))
     expect refusal(arguments).contains("line 3: its grade isn't in the grade files")
     expect saved_pairs().size == 2
-    expect quit(start("--drop-stale {arguments}")) == 0 and saved_pairs() == ["001 a001c0"]
+    _ = run_keys("--drop-stale {arguments}")
+    expect saved_pairs() == ["001 a001c0"]
   })
 }
 
 test "it doesn't start if the results can't be written" with scenarios {
   with_example(() => {
-    process = start_command("-o lost/out.csv reel1.edl grades.ccc", has_terminal: true)
+    process = start_command("-o lost/o.csv reel1.edl grades.ccc", has_terminal: true)
     expect process.wait_for_exit(1m) == 1
     expect (process.terminal_output() + process.stderr()).contains("can't save the results")
   })
@@ -232,11 +334,11 @@ test "a file that isn't a report is left alone" with scenarios {
 
 test "a report that has been saved in another encoding is left alone" with scenarios {
   with_example(() => {
-    expect quit(start()) == 0
-    latin1 = (read_file("out.csv") else "").bytes.replace("Gulls", ['C', 'a', 'f', 0xe9])
-    write_file("out.csv", latin1)
+    _ = run_keys(arguments)
+    latin1 = (read_file("o.csv") else "").bytes.replace("Gulls", ['C', 'a', 'f', 0xe9])
+    write_file("o.csv", latin1)
     expect refusal("--drop-stale {arguments}").contains("it isn't UTF-8")
-    expect scenarios.read_file_bytes("out.csv") == latin1
+    expect scenarios.read_file_bytes("o.csv") == latin1
   })
 }
 
@@ -247,9 +349,9 @@ test "results that can't be saved are printed whole, and can't control the termi
     process = start()
     process.type_text("\r\r")
     expect becomes_true(5s, () => saved_pairs().size == 1)
-    work = read_file("out.csv") else ""
-    write_file("out.csv", "my notes")
-    expect quit(process) == 1 and read_file("out.csv") == "my notes"
+    work = read_file("o.csv") else ""
+    write_file("o.csv", "my notes")
+    expect quit(process) == 1 and read_file("o.csv") == "my notes"
 
     printed = process.terminal_output()
     expect work.lines().all(line => printed.contains(line.cut('\x1b').0))
@@ -274,10 +376,10 @@ test "of two runs at once, one saves and the other prints its work" with scenari
 test "someone else's edit is kept, and saving goes on once it's moved away" with scenarios {
   with_example(() => {
     process = start()
-    write_file("out.csv", "my notes")
+    write_file("o.csv", "my notes")
     press(process, "\r\r", "Rename it")
-    expect read_file("out.csv") == "my notes"
-    scenarios.remove_file("out.csv")
+    expect read_file("o.csv") == "my notes"
+    scenarios.remove_file("o.csv")
     expect quit(process) == 0 and saved_pairs() == ["001 a001c0"]
   })
 }
@@ -295,65 +397,40 @@ test "a failed save is shown, and tried again until it works" with scenarios {
 
 test "whatever fails during a save, the file has the old work or the new" with scenarios {
   with_example(() => {
-    first = start()
-    first.type_text("\r\r")
-    expect quit(first) == 0
-
-    second = start()
+    _ = run_keys(arguments, "\r\r")
+    process = start()
     var exit_code: Int? = none
     simulate(() => {
-      second.type_text("n\r\rq")
-      exit_code = second.wait_for_exit(1m)
+      process.type_text("n\r\rq")
+      exit_code = process.wait_for_exit(1m)
     })
 
-    second.signal(:kill)
+    process.signal(:kill)
     expect saved_pairs() == ["001 a001c0", "003 b001_TOM"]
       or (exit_code != 0 and saved_pairs() == ["001 a001c0"])
   })
 }
 
-// Makes a run that types the keys and quits, and returns what it said on standard error.
-fn run_keys(command: Str, keys: Str = "") -> Text {
-  process = start(command)
-  process.type_text(keys)
-  expect quit(process) == 0
-  process.stderr()
-}
-
-// Returns what the program says as it stops at the saved file, which it has to leave alone.
-fn stop_message(command: Str) -> Text {
-  before = read_file("out.csv")
-  process = start_command(command, has_terminal: true)
-  expect process.wait_for_exit(1m) == 1 and read_file("out.csv") == before
-  process.stderr()
-}
-
-fn named_lines(message: Str) -> List<Int> {
-  message.lines().filter_map(line => (try line.cut_text("out.csv line ").1).cut(':').0.to_int())
-}
-
-fn saved_grades(status: Str) -> List<Text> { saved_rows(status).map(cells => cells[9]) }
-
 test "a removed grade whose file is left out is forgotten only on request" with scenarios {
   with_example(() => {
     write_grade("old.cc", "old_look")
-    with_old = "-o out.csv reel1.edl old.cc grades.ccc"
+    with_old = "-o o.csv reel1.edl old.cc grades.ccc"
     _ = run_keys(with_old, "dy")
-    expect named_lines(stop_message(arguments)) == [16]
+    expect named_lines(refusal(arguments)) == [16]
     expect run_keys(with_old) == "" and saved_grades("removed grade") == ["old_look"]
     expect named_lines(run_keys("--drop-stale {arguments}")) == [16]
-    expect read_file("out.csv")?.contains("old_look") == false
+    expect read_file("o.csv")?.contains("old_look") == false
   })
 }
 
 test "a removed event that has been trimmed comes back only on request" with scenarios {
   with_example(() => {
-    _ = run_keys(arguments, "\t{"\x1b[B".repeat(7)}dy")
-    expect saved_rows("removed event").map(cells => cells[1]) == ["008"]
+    _ = run_keys(arguments, "\t{down.repeat(7)}dy")
+    expect saved_cells("removed event", ["event"]) == ["008"]
     write_file("reel1.edl", edit_list.replace("38:00 01:00:42:00", "38:00 01:00:41:00"))
-    expect named_lines(stop_message(arguments)) == [15]
+    expect named_lines(refusal(arguments)) == [15]
     expect named_lines(run_keys("--drop-stale {arguments}")) == [15]
-    expect saved_rows("unmatched event").any(cells => cells[1] == "008")
+    expect saved_cells("unmatched event", ["event"]).has("008")
   })
 }
 
@@ -361,49 +438,39 @@ test "when one of two identical grades leaves, the removed one's line is stale" 
   with_example(() => {
     write_grade("a.cc", "twin")
     write_grade("b.cc", "twin")
-    _ = run_keys("-o out.csv reel1.edl a.cc b.cc", "dy")
-    only_b = "-o out.csv reel1.edl b.cc"
-    expect named_lines(stop_message(only_b)) == [11]
+    _ = run_keys("-o o.csv reel1.edl a.cc b.cc", "dy")
+    only_b = "-o o.csv reel1.edl b.cc"
+    expect named_lines(refusal(only_b)) == [11]
     expect named_lines(run_keys("--drop-stale {only_b}")) == [11]
     expect saved_grades("unmatched grade") == ["twin"] and saved_grades("removed grade") == []
     expect run_keys(only_b) == "" and saved_grades("unmatched grade") == ["twin"]
   })
 }
 
-// Replaces one cell of the saved file, as an editor might by hand.
-fn type_cell(line: Int, column: Str, text: Str) {
-  write_file("out.csv", with_cell(read_file("out.csv") else "", line, column, text))
-}
-
-// Returns the number, clip and scene of each saved event that has this status.
-fn saved_events(status: Str, file: Str = "out.csv") -> List<Text> {
-  saved_rows(status, file).map(cells => "{cells[1]}|{cells[3]}|{cells[8]}")
-}
-
 test "a grade or a scene that's typed into the file is erased only on request" with scenarios {
   with_example(() => {
     _ = run_keys(arguments, "\rwide\r")
-    work = read_file("out.csv")
+    work = read_file("o.csv")
     type_cell(13, "grade", "dji0042")
     type_cell(14, "scene", "15")
-    message = stop_message(arguments)
+    message = refusal(arguments)
     expect named_lines(message) == [13, 14] and message.contains("line 13: its grade cell")
     expect message.contains("line 14: its scene cell") and message.contains("set in the EDL")
     expect named_lines(run_keys("--drop-stale {arguments}")) == [13, 14]
-    expect read_file("out.csv") == work and saved_pairs() == ["001 a001c0"]
+    expect read_file("o.csv") == work and saved_pairs() == ["001 a001c0"]
   })
 }
 
 test "giving up a typed cell keeps its line's pairing or removal" with scenarios {
   with_example(() => {
-    _ = run_keys(arguments, "\rwide\r{"\x1b[B".repeat(4)}dy")
-    work = read_file("out.csv")
+    _ = run_keys(arguments, "\rwide\r{down.repeat(4)}dy")
+    work = read_file("o.csv")
     type_cell(2, "scene", "13")
     type_cell(14, "event", "004")
-    message = stop_message(arguments)
+    message = refusal(arguments)
     expect named_lines(message) == [2, 14] and message.contains("line 14: its event cell")
     expect named_lines(run_keys("--drop-stale {arguments}")) == [2, 14]
-    expect read_file("out.csv") == work and saved_grades("removed grade") == ["test_chart"]
+    expect read_file("o.csv") == work and saved_grades("removed grade") == ["test_chart"]
     expect saved_events("paired") == ["001|12-1 Kitchen wide|12"]
   })
 }
@@ -415,9 +482,8 @@ test "an empty scene and a grade's file are refreshed without a word" with scena
     write_file("reel1.edl", edit_list.replace("Gulls", "Gulls\n* SCENE: 15"))
     write_file("day1.ccc", grades)
     scenarios.remove_file("grades.ccc")
-    expect run_keys("-o out.csv reel1.edl day1.ccc") == ""
-    expect saved_rows("paired").map(cells => "{cells[1]} {cells[8]} {cells[13]}")
-      == ["001 12 day1.ccc"]
+    expect run_keys("-o o.csv reel1.edl day1.ccc") == ""
+    expect saved_cells("paired", ["event", "scene", "grade_file"]) == ["001|12|day1.ccc"]
     expect saved_events("unmatched event").has("008|Gulls|15")
   })
 }
@@ -453,31 +519,6 @@ test "a key's name under a plain cut is ignored" with scenarios {
   })
 }
 
-const graded_arguments = "--out o.csv --graded g.edl reel1.edl grades.ccc"
-const up = "\x1b[A"
-const down = "\x1b[B"
-
-// These pair a001c0 with 001, the first A002C with 005 and dji0042 with 007.
-const three_pairs = "\rwide\r{down}\rstreet\r{down}\rharbor\r"
-
-const a001c0 = "*ASC_SOP (1.06 1.00 0.93)(0.004 0.000 -0.006)(0.98 1.00 1.03)\n*ASC_SAT 0.95\n"
-const b001_tom = "*ASC_SOP (1.10 1.02 0.94)(0.002 0.000 -0.004)(0.97 1.00 1.02)\n*ASC_SAT 0.95\n"
-const a002c = "*ASC_SOP (0.88 0.96 1.12)(-0.010 -0.004 0.008)(1.05 1.02 0.97)\n*ASC_SAT 0.80\n"
-const dji0042 = "*ASC_SOP (1.02 1.01 1.00)(0.000 0.000 0.003)(1.00 1.00 0.99)\n*ASC_SAT 1.10\n"
-
-// Returns the list with each text below the line that has its number.
-fn with_below(list: [u8], additions: [(Int, Str)]) -> Text {
-  var text = ""
-  for at, line in list.utf8_lossy().lines() {
-    text.add("{line}\n")
-    for (number, addition) in additions {
-      if number == at + 1 { text.add(addition) }
-    }
-  }
-
-  text
-}
-
 test "quitting writes the graded list, and the same CSV carries on from that" with scenarios {
   with_example(() => {
     expect run_keys(graded_arguments, three_pairs) == "gradematch: g.edl: 3 of 8 events graded\n"
@@ -494,7 +535,7 @@ test "quitting writes the graded list, and the same CSV carries on from that" wi
 
 test "a shared grade is written for each of its events, but not for a removed one" with scenarios {
   with_example(() => {
-    message = run_keys(graded_arguments, "\rwide\r\x1b[Asf\t{down.repeat(2)}dy")
+    message = run_keys(graded_arguments, "\rwide\r{up}sf\t{down.repeat(2)}dy")
     expect message == "gradematch: g.edl: 3 of 7 events graded\n"
     expect read_file("g.edl") == with_below(edit_list, [(5, a001c0), (7, a001c0), (11, a001c0)])
     expect run_keys(graded_arguments, "x") == "gradematch: g.edl: 0 of 7 events graded\n"
@@ -543,21 +584,6 @@ test "a Latin-1 list keeps its bytes, and its last line is ended only for a grad
   })
 }
 
-fn link(target: Path, at: Path) {
-  main_host().run_function(() => file_details.make_symlink(target, at) catch e { panic("{e}") })
-}
-
-fn all_files() -> Map<Text, List<u8>> { main_host().edit_disk(disk => disk.files) }
-
-// Returns what the program says as it stops before its screen, with no file made or changed.
-fn early_stop(command: Str) -> Text {
-  before = all_files()
-  process = start_command(command, has_terminal: true)
-  expect process.wait_for_exit(1m) == 1 and not process.terminal_output().contains("Grades:")
-  expect all_files() == before
-  process.stderr()
-}
-
 test "the graded list is never an input, the CSV or another cut" with scenarios {
   with_example(() => {
     write_file("reel2.edl", edit_list.replace("09:12:04:10", "09:12:04:11"))
@@ -582,7 +608,7 @@ test "the graded list is never an input, the CSV or another cut" with scenarios 
       ("day1", "o.csv reel1.edl", "it isn't a plain file"),
     ] {
       for option in ["", " --drop-stale"] {
-        expect early_stop("--graded {file} --out {rest} grades.ccc{option}")
+        expect refusal("--graded {file} --out {rest} grades.ccc{option}")
           .contains("{file}: {reason}")
       }
     }
@@ -592,7 +618,7 @@ test "the graded list is never an input, the CSV or another cut" with scenarios 
 test "an empty file is replaced by the graded list, unless it's the CSV" with scenarios {
   with_example(() => {
     write_file("o.csv", "")
-    expect early_stop("--graded ./o.csv --out o.csv reel1.edl grades.ccc").contains("it's the CSV")
+    expect refusal("--graded ./o.csv --out o.csv reel1.edl grades.ccc").contains("it's the CSV")
     write_file("g.edl", "")
     _ = run_keys(graded_arguments)
     expect read_file("g.edl") == edit_list.utf8()
@@ -602,7 +628,7 @@ test "an empty file is replaced by the graded list, unless it's the CSV" with sc
 test "a list isn't graded if the CSV wouldn't resume on the copy" with scenarios {
   with_example(() => {
     write_file("reel1.edl", concat([edit_list.replace("Mara", "Mára"), "*ASC_CC_XML caf", [0xe9]]))
-    expect early_stop(graded_arguments).contains("g.edl: the edit list mixes encodings")
+    expect refusal(graded_arguments).contains("g.edl: the edit list mixes encodings")
     expect run_keys(arguments) == ""
   })
 }
@@ -617,10 +643,10 @@ test "Ctrl-C and a stale CSV leave the graded list alone" with scenarios {
     saved = read_file("o.csv") else ""
     expect saved.contains("\nunmatched event,001,") and read_file("g.edl") == before
 
-    write_file("o.csv", with_cell(saved, 2, "scene", "13"))
+    type_cell(2, "scene", "13")
     scenarios.remove_file("g.edl")
     expect saved.lines()[1].starts_with(`"paired","005"`)
-    expect early_stop(graded_arguments).contains("o.csv line 2: its scene cell")
+    expect refusal(graded_arguments).contains("o.csv line 2: its scene cell")
   })
 }
 
@@ -645,7 +671,7 @@ test "the file is checked again at the end, and the list is copied as it began" 
     press(first, "\rwide\r", "Paired a001c0")
     write_file("g.edl", "notes")
     expect quit(first) == 1 and first.stderr().contains("g.edl: it isn't empty or a copy")
-    expect read_file("o.csv")?.contains(`"paired","001"`) == true and read_file("g.edl") == "notes"
+    expect saved_pairs() == ["001 a001c0"] and read_file("g.edl") == "notes"
 
     scenarios.remove_file("g.edl")
     second = start(graded_arguments)
@@ -677,9 +703,8 @@ test "if the graded list can't be written, the CSV is still saved" with scenario
 test "whatever fails, the graded list is the old one, or the new one of a saved CSV"
     with scenarios {
   with_example(() => {
-    command = "--graded g.edl {arguments}"
-    _ = run_keys(command, "\rwide\r")
-    process = start(command)
+    _ = run_keys(graded_arguments, "\rwide\r")
+    process = start(graded_arguments)
     var exit_code: Int? = none
     simulate(() => {
       process.type_text("n\r\rq")
@@ -706,17 +731,6 @@ test "of two cuts that are graded into one file at once, only one is written" wi
     outcome = (first.wait_for_exit(1m), second.wait_for_exit(1m), read_file("g.edl"))
     expect outcome == (0, 1, edit_list.utf8()) or outcome == (1, 0, recut.utf8())
   })
-}
-
-// Waits for o.csv to have just these pairs, each as its event, its grade and any shared scene.
-fn expect_pairs(expected: [Str]) {
-  scenarios.wait(1s)
-  pairs = saved_rows("paired", "o.csv").map(cells => "{cells[1]} {cells[9]} {cells[14]}")
-  expect pairs.map(pair => pair.trim()) == expected
-}
-
-fn saved_shares() -> List<Text> {
-  saved_rows("unmatched grade", "o.csv").filter(cells => cells[14] != "").map(cells => cells[9])
 }
 
 test "t grades the rest of a take, and that's saved, written and resumed" with scenarios {
@@ -776,11 +790,6 @@ const intercut = """
   * FROM CLIP NAME: 12A-3 Mara close
   """
 
-fn start_on(list: Str) -> HostProcess {
-  write_file("reel1.edl", list)
-  start(graded_arguments)
-}
-
 test "t passes over another reel and another clip name" with scenarios {
   with_example(() => {
     process = start_on(intercut)
@@ -800,7 +809,7 @@ test "t fills each of a shared grade's takes, and u leaves its mark" with scenar
     press(process, "\t\rwide\r{up}s\rmara\r", "Paired a001c0 with event 002.")
     press(process, "t", "Attached a001c0 to 2 more events.")
     expect_pairs(["001 a001c0 12", "002 a001c0 12", "004 a001c0 12", "005 a001c0 12"])
-    expect saved_rows("removed event", "o.csv").map(cells => cells[1]) == ["007"]
+    expect saved_cells("removed event", ["event"]) == ["007"]
     process.type_text("u")
     expect_pairs(["001 a001c0 12", "002 a001c0 12"])
     expect quit(process) == 0
@@ -837,21 +846,6 @@ test "a take that's in two scenes is filled in one, and its CSV resumes" with sc
   })
 }
 
-// Returns the number, clip and scene of each event that a first run finds in this list.
-fn events_in(list: [u8]) -> List<Text> {
-  write_file("reel1.edl", list)
-  _ = run_keys(arguments)
-  events = saved_events("unmatched event")
-  scenarios.remove_file("out.csv")
-  events
-}
-
-// The saved work opens on the graded list without a message, and stays as it is.
-fn expect_resumes_on_graded_list() {
-  saved = read_file("o.csv")
-  expect run_keys("--out o.csv g.edl grades.ccc") == "" and read_file("o.csv") == saved
-}
-
 test "f passes over a picture whose sound is from the scene" with scenarios {
   with_example(() => {
     process = start_on("""
@@ -865,7 +859,7 @@ test "f passes over a picture whose sound is from the scene" with scenarios {
       """)
     process.type_text("\rkitchen\r{up}sf")
     expect_pairs(["001 a001c0 12"])
-    expect quit(process) == 0 and saved_events("unmatched event", "o.csv") == ["002|14-1 Street|14"]
+    expect quit(process) == 0 and saved_events("unmatched event") == ["002|14-1 Street|14"]
   })
 }
 
@@ -963,7 +957,7 @@ test "a key that's listed twice with no key name counts once, and is graded twic
       """.repeat(2)
     expect events_in(list) == ["001|12-1 Kitchen wide|12", "001||"]
     expect run_keys(graded_arguments, "\ra001c003\r") == "gradematch: g.edl: 1 of 2 events graded\n"
-    expect saved_rows("unmatched event", "o.csv").map(cells => cells[2]) == ["B001C004"]
+    expect saved_cells("unmatched event", ["reel"]) == ["B001C004"]
     expect read_file("g.edl") == with_below(list, [(1, a001c0), (4, a001c0)])
     expect_resumes_on_graded_list()
   })
@@ -1004,7 +998,7 @@ test "a value outside its grade's own nodes stops the run, with its file and lin
       "<SatNode><v:Saturation>0</v:Saturation></SatNode>",
     )
     write_file("grades.ccc", noted_grade(line))
-    message = early_stop(graded_arguments)
+    message = refusal(graded_arguments)
     expect message.contains("the grades in grades.ccc:") and message.contains("on line 3,")
   })
 }
@@ -1015,7 +1009,7 @@ test "another tool's id doesn't rename a grade" with scenarios {
       each(("", "1"), ("<ASC_SAT><Saturation>0.5</Saturation></ASC_SAT>", "0.5"))
     write_file("grades.ccc", noted_grade(line).replace("v:id", each("v:id", "xml:id")))
     _ = run_keys(graded_arguments)
-    expect saved_rows("unmatched grade", "o.csv").map(cells => cells[9..12].join("|"))
+    expect saved_cells("unmatched grade", ["grade", "asc_sop", "asc_sat"])
       == ["A001C003|(1.1 1 0.9)(0 0 0)(1 1 1)|{saturation}"]
   })
 }
@@ -1029,7 +1023,7 @@ test "a pairing that was saved with its sound's name or scene is stale" with sce
     (column, text, kept): (Str, Str, List<Text>) =
       each(("clip", "gulls.wav", []), ("scene", "12", ["008 a001c0"]))
     type_cell(2, column, text)
-    expect named_lines(stop_message(arguments)) == [2]
+    expect named_lines(refusal(arguments)) == [2]
     expect named_lines(run_keys("--drop-stale {arguments}")) == [2] and saved_pairs() == kept
   })
 }
