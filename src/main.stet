@@ -116,7 +116,7 @@ fn run(options: Options) -> ui.Ending {
   ending
 }
 
-fn main() -> u8 {
+pub fn main() -> u8 {
   options = cli.read<Options>("gradematch") catch e { return cli.report(e) }
   ending = run(options) catch failure { return io.report(1, "gradematch: {failure.message}") }
   match ending {
