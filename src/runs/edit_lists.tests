@@ -2,9 +2,11 @@
 import server/scenarios { read_file, write_file }
 import ./helpers {
   a001c0, arguments, b001_tom, down, edit_list, expect_pairs, expect_resumes_on_graded_list,
-  graded_arguments, press, quit, run_keys, saved_cells, saved_events, screen, start, start_on, up,
-  with_below, with_example,
+  graded_arguments, press, quit, refusal, run_keys, saved_cells, saved_events, screen, start,
+  start_on, up, with_below, with_example,
 }
+
+const cut_line = "001  A001 V C 09:00:00:00 09:00:02:00 01:00:00:00 01:00:02:00"
 
 // Returns the number, clip and scene of each event that a first run finds in this list.
 fn events_in(list: [u8]) -> List<Text> {
@@ -41,6 +43,35 @@ test "a mark or a Ctrl-Z hides no event of a Latin-1 list, and is copied" with s
   })
 }
 
+test "a damaged event is named by its line, whatever ends or starts the lines" with scenarios {
+  with_example(() => {
+    write_file("reel1.edl", "TITLE: A\r\n\r{cut_line}\n\n\x1a002  A002 V C 09:00:00:00")
+    expect refusal(graded_arguments).contains("reel1.edl: line 5: expected an event's number")
+  })
+}
+
+test "a mark after the star hides a name, but not an old grade" with scenarios {
+  with_example(() => {
+    kept = "{cut_line}\n*\u{feff}FROM CLIP NAME: 12-1 Kitchen\n"
+    write_file("reel1.edl", "{kept}*\u{feff}ASC_SAT 0.5\n")
+    expect run_keys(graded_arguments, "\r\r").lines() == [
+      "gradematch: g.edl: 1 of 1 events graded",
+      "gradematch: g.edl: old grade comments left out: 1",
+    ]
+    expect saved_events("paired") == ["001||"] and read_file("g.edl") == kept + a001c0
+  })
+}
+
+test "a title in lower case ends an event, for its scene and for its grade" with scenarios {
+  with_example(() => {
+    list = "{cut_line}\nM2   A001 048.0 09:00:00:00\ntitle: reel 2\n* SCENE: 40\n"
+    write_file("reel1.edl", list)
+    _ = run_keys(graded_arguments, "\r\r")
+    expect saved_events("paired") == ["001||"]
+    expect read_file("g.edl") == with_below(list, [(2, a001c0)])
+  })
+}
+
 test "a joined list's heading gives no scene to the event above, and gets no grade" with scenarios {
   with_example(() => {
     list = """
@@ -57,6 +88,34 @@ test "a joined list's heading gives no scene to the event above, and gets no gra
     _ = run_keys(graded_arguments, "\rkitchen\r")
     expect read_file("g.edl") == with_below(list, [(3, a001c0)])
     expect_resumes_on_graded_list()
+  })
+}
+
+test "a cut takes its first name and its last scene, or else an incoming name" with scenarios {
+  with_example(() => {
+    list = """
+      {cut_line}
+      * FROM CLIP NAME: 12-1 Kitchen
+      * FROM CLIP NAME: 13-1 Hall
+      * TO CLIP NAME: 14-1 Street
+      * SCENE: 20
+      * SCENE: 21
+      """
+    expect events_in(list) == ["001|12-1 Kitchen|21"]
+    expect events_in("{cut_line}\n* TO CLIP NAME: 14-1 Street") == ["001|14-1 Street|14"]
+  })
+}
+
+test "in a dissolve with only one name, a scene is the incoming clip's" with scenarios {
+  with_example(() => {
+    dissolve = """
+      001  A001 V C     09:00:00:00 09:00:02:00 01:00:00:00 01:00:02:00
+      001  A002 V D 024 21:00:00:00 21:00:02:00 01:00:02:00 01:00:04:00
+      """
+    expect events_in("{dissolve}\n* FROM CLIP NAME: 12-1 Kitchen\n* SCENE: 30")
+      == ["001|12-1 Kitchen|12", "001||30"]
+    expect events_in("{dissolve}\n* SCENE: 30\n* TO CLIP NAME: 14-1 Street")
+      == ["001||", "001|14-1 Street|30"]
   })
 }
 

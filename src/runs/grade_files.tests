@@ -72,3 +72,32 @@ test "another tool's id doesn't rename a grade" with scenarios {
       == ["A001C003|(1.1 1 0.9)(0 0 0)(1 1 1)|{saturation}"]
   })
 }
+
+const decision = """
+  <ColorDecision>
+    <MediaRef ref="a/A001.mov"/><ColorCorrection/>
+    <MediaRef ref="b/B002.mov"/><ColorCorrection/>
+    <ColorCorrection id="own"><ASC_SOP><Slope>2 1 1</Slope><Gain>3</Gain></ASC_SOP></ColorCorrection>
+  </ColorDecision>
+  """
+
+test "the last MediaRef names the grades beside it, and ASC_SOP may hold other numbers"
+    with scenarios {
+  with_example(() => {
+    write_file("grades.ccc", decision)
+    _ = run_keys(graded_arguments)
+    expect saved_cells("unmatched grade", ["grade", "occurrence", "asc_sop", "asc_sat"]) == [
+      "B002.mov|1|(1 1 1)(0 0 0)(1 1 1)|1",
+      "B002.mov|2|(1 1 1)(0 0 0)(1 1 1)|1",
+      "own|1|(2 1 1)(0 0 0)(1 1 1)|1",
+    ]
+  })
+}
+
+test "other numbers in a SOPNode stop the run, with their element and line" with scenarios {
+  with_example(() => {
+    write_file("grades.ccc", decision.replace("ASC_SOP", "SOPNode"))
+    message = refusal(graded_arguments)
+    expect message.contains("<Gain> has numbers") and message.contains("on line 4,")
+  })
+}

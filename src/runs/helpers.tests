@@ -37,6 +37,8 @@ pub const graded_arguments = "--out o.csv --graded g.edl reel1.edl grades.ccc"
 
 pub const up = "\x1b[A"
 pub const down = "\x1b[B"
+pub const right = "\x1b[C"
+pub const left = "\x1b[D"
 
 pub fn screen(process: HostProcess) -> Text {
   var pane = tui.Pane.new(80, 24, 0)
