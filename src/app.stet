@@ -1,7 +1,7 @@
 // The state of the interface, and what the editor can do to it. This module uses no ports.
 import idmap { Id }
 import ./board { Board, Grade, Refusal }
-import ./edl { Event }
+import ./event { Event }
 import ./history { Change, History }
 import ./ranking
 

@@ -1,7 +1,7 @@
 // The grades, the events and the pairings between them. Every rule about pairing is here.
 import idmap { Groups, Id, IdMap }
 import ./cdl { Correction }
-import ./edl { Event }
+import ./event { Event }
 
 pub data Grade {
   correction: Correction,

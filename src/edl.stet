@@ -1,17 +1,8 @@
 // Reads the picture events of a CMX 3600 edit list.
 import unicode
-
-// One shot in the cut. Numbers and timecodes are kept as the list has them.
-pub data Event {
-  number: Text,
-  reel: Text,
-  clip: Text = "",
-  scene: Text? = none,
-  source_in: Text,
-  source_out: Text,
-  record_in: Text,
-  record_out: Text,
-}
+import ./edl/fields { Comment, EventLine, parse_comment, parse_event }
+import ./edl/slates
+import ./event { Event, is_same_shot }
 
 pub type ReadError = bad_event(line: Int) | no_events
 
@@ -112,7 +103,7 @@ fn gradable_events(shots: [Event]) -> List<Event> {
     // The outgoing side of a dissolve has no length. It only repeats the end of the shot before.
     if shot.is_black() or shot.record_in == shot.record_out or seen.has(shot.key()) { continue }
     seen.add(shot.key())
-    events.push(Event { ..shot, scene: scenes.get(shot.key()) else slate_scene(shot.clip) })
+    events.push(Event { ..shot, scene: scenes.get(shot.key()) else slates.slate_scene(shot.clip) })
   }
 
   events
@@ -135,100 +126,6 @@ fn given_scenes(shots: [Event]) -> Map<List<Text>, Text> {
 
 spec fn needs_grade(shot: Event) -> Bool {
   not shot.is_black() and shot.record_in != shot.record_out
-}
-
-// True if the two differ in nothing but their scenes.
-spec fn is_same_shot(a: Event, b: Event) -> Bool { a == Event { ..b, scene: a.scene } }
-
-// What tells one event from another. The scene is left out, since an editor may add it later.
-pub fn Event.key(self) -> List<Text> {
-  [@number, @reel, @clip, @source_in, @source_out, @record_in, @record_out]
-}
-
-pub proof fn keys_tell_events_apart(a: Event, b: Event) {
-  claim (a.key() == b.key()) == is_same_shot(a, b)
-}
-
-// What the events of one take have in common. An event with no clip name is a take of its own.
-pub fn Event.take_key(self) -> (Str, Str)? {
-  if @clip.is_empty() { none } else { (@reel[..], @clip[..]) }
-}
-
-fn Event.is_black(self) -> Bool { @reel.upper_ascii() is "BL" | "BLK" | "BLACK" }
-
-type EventLine { event: Event, has_picture: Bool, transition: Text }
-
-// A key's foreground is written K, K O or KO, and its background K B or KB.
-fn EventLine.is_foreground(self) -> Bool {
-  code = @transition.replace(" ", "")
-  code.starts_with("K") and not code.starts_with("KB")
-}
-
-// A wipe is read as a dissolve is.
-fn EventLine.is_dissolve(self) -> Bool { @transition.get(0) is some('D' | 'W') }
-
-fn parse_event(line: Str) -> EventLine? {
-  words = line.words().list()
-  if words.size < 8 { return none }
-  times = words[words.size - 4..]
-  if not times.all(time => is_timecode(time)) { return none }
-
-  // Some tools write reel names with spaces, so the track is found from the transition after it.
-  transition_at = 3 + try words[3..words.size - 4].find_last_where(word => is_transition(word))
-  track = words[transition_at - 1]
-  event = Event {
-    number: words[0],
-    reel: words[1..transition_at - 1].join(" "),
-    source_in: times[0],
-    source_out: times[1],
-    record_in: times[2],
-    record_out: times[3],
-  }
-
-  EventLine {
-    event,
-    has_picture: try track_has_picture(track),
-    transition: words[transition_at..words.size - 4].join(" "),
-  }
-}
-
-// Returns none if the word isn't a track, such as V, B (both), A2 or AA/V.
-fn track_has_picture(word: Str) -> Bool? {
-  if word == "NONE" { return false }
-  if not word.bytes.all(byte => byte is 'A' | 'B' | 'V' | '/' | '0'..='9') { return none }
-  word == "B" or word.has('V')
-}
-
-// A cut, a dissolve, a key or a numbered wipe.
-fn is_transition(word: Str) -> Bool {
-  word is "C" | "D" | "K" | "KB" | "KO"
-    or (word.strip_prefix("W") is some(code) and is_number(code))
-}
-
-fn is_timecode(word: Str) -> Bool {
-  separators = ascii_set(":;.,")
-  fields = word.split_in(separators).list()
-  fields.size == 4 and fields.all(field => field.size >= 2 and is_number(field))
-}
-
-fn is_number(word: Str) -> Bool {
-  not word.is_empty() and word.bytes.all(byte => byte.is_digit())
-}
-
-type Label = from_clip | to_clip | key_clip | scene
-type Comment { label: Label, value: Text }
-
-fn parse_comment(comment: Str) -> Comment? {
-  (name, some(value)) = comment.cut(':') else return none
-  label: Label = match name.trim().upper_ascii() {
-    "FROM CLIP NAME" => :from_clip
-    "TO CLIP NAME" => :to_clip
-    "KEY CLIP NAME" => :key_clip
-    "SCENE" => :scene
-    else => return none
-  }
-
-  Comment { label, value: value.trim() }
 }
 
 // The lines that have one number. A dissolve, a wipe or a key has two, and then its comments.
@@ -389,12 +286,12 @@ fn Group.apply_comments(edit self) {
 // Returns the first shot that the comments may name, though a key's background comes before its
 // foreground, even from above earlier comments.
 fn Group.find_unnamed(self) -> Size? {
-  unnamed = @shots[@first..].find_where(shot => shot.needs_name()).map(at => @first + at)
+  unnamed = @shots[@first..].find_where(shot => needs_name(shot)).map(at => @first + at)
   is_key_next = @foreground is not none and (unnamed is none or unnamed == @foreground)
-  if is_key_next and @background is some(at) and @shots[at].needs_name() { at } else { unnamed }
+  if is_key_next and @background is some(at) and needs_name(@shots[at]) { at } else { unnamed }
 }
 
-fn Event.needs_name(self) -> Bool { @clip.is_empty() and not @is_black() }
+fn needs_name(shot: Event) -> Bool { shot.clip.is_empty() and not shot.is_black() }
 
 // Where each kind of clip name first appears among some comments.
 type NamePositions { from: Size?, to: Size?, key: Size? }
@@ -423,34 +320,4 @@ fn Group.find_scene_owner(self, position: Size, names: NamePositions, is_dissolv
 fn Group.find_outgoing(self) -> Size? {
   at = @shots.size - 2
   if at < @first or @shots[at].is_black() { none } else { at }
-}
-
-// Returns the scene of a clip that's named after its slate, as 12 is for "12A-3" or "SC012_TK3".
-// The sizes are kept short so that a camera's name or a year isn't taken for a scene.
-fn slate_scene(clip: Str) -> Text? {
-  if starts_with_date(clip) { return none }
-  letters = ascii_set_where(byte => byte is 'A'..='Z')
-  name = clip.upper_ascii()
-  parts = name.trim_prefix("SC").split_in(name_separators).filter(part => not part.is_empty())
-  [slate, take_number, ..] = parts else return none
-
-  digits = slate[..slate.find_in(letters) else slate.size]
-  setup = slate[digits.size..]
-  if digits.size > 3 or setup.size > 2 or setup.skip(0, letters) < setup.size { return none }
-
-  count = take_number.trim_prefix("TK").trim_prefix("T")
-  if count.size > 2 or not is_number(count) { return none }
-  "{try digits.parse_digits(10)}"
-}
-
-const name_separators = ascii_set("-_/ .")
-
-// True for a day and a month, in either order, and then a year, as in "07.01.2027".
-fn starts_with_date(clip: Str) -> Bool {
-  parts = clip.split_in(name_separators).list()
-  [first, second, year, ..] = parts else return false
-  first.parse_digits(10) is some(1..=31)
-    and second.parse_digits(10) is some(1..=31)
-    and year.parse_digits(10) is some(1900..=2099)
-    and clip[first.size] == clip[first.size + 1 + second.size]
 }

@@ -2,7 +2,8 @@
 import unicode
 import ./board { Board }
 import ./cdl { Correction }
-import ./edl { Event }
+import ./edl
+import ./event { Event }
 import ./inputs { decode }
 
 // An edit list as it was read.

@@ -1,7 +1,7 @@
 // The changes that the editor has made, so that they can be undone.
 import idmap { Id }
 import ./board { Board, Grade }
-import ./edl { Event }
+import ./event { Event }
 
 pub type Change =
   | pair(Id<Grade>, Id<Event>)

@@ -4,7 +4,7 @@ import text_search
 import unicode
 import extra/fuzzy
 import ./board { Board, Grade }
-import ./edl { Event }
+import ./event { Event }
 
 // The byte offsets of the characters that matched.
 pub data Highlights { reel: List<Size>, clip: List<Size> }

@@ -1,7 +1,7 @@
 // The CSV file of results: the pairs, then what's unmatched, and then what was removed.
 import csv
 import ./board { Board, Grade }
-import ./edl { Event }
+import ./event { Event }
 
 pub table Status  | label: Str        | has_event: Bool | has_grade: Bool {
   paired          | "paired"          | true            | true

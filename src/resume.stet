@@ -2,7 +2,7 @@
 // report that has been edited can't break a rule.
 import idmap { Id }
 import ./board { Board, Grade }
-import ./edl { Event }
+import ./event { Event }
 import ./report { Row }
 
 pub type Misfit =

@@ -2,7 +2,7 @@
 import csv
 import ./board { Board }
 import ./cdl { Correction }
-import ./edl { Event }
+import ./event { Event }
 import ./history { Change, History }
 
 pub fn sample_event(number: Int, reel: Str, clip: Str, scene: Text?) -> Event {

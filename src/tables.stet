@@ -4,7 +4,7 @@ import extra/term_ui as ui
 import extra/tui { Style }
 import ./app { Picker }
 import ./board { Board, Grade }
-import ./edl { Event }
+import ./event { Event }
 import ./ranking
 
 const unmatched_style = Style { color: :yellow }
