@@ -1,6 +1,6 @@
 // Reads the picture events of a CMX 3600 edit list.
-import unicode
 import ./edl/fields { Comment, EventLine, parse_comment, parse_event }
+import ./edl/lines { lines_to_read }
 import ./edl/slates
 import ./event { Event, is_same_shot }
 
@@ -17,18 +17,18 @@ pub ReadError is Shown {
 }
 
 // Returns the events that can take a grade, in the list's order.
-pub fn read_events(text: Str) -> List<Event> {
+pub fn read_events(bytes: [u8]) -> List<Event> {
   // Saved work is found by an event's key, so two with the same one could swap pairings.
   claim if succeeds { result.all_distinct(event => event.key()) }
 
-  events = gradable_events(read_cut(text).shots)
+  events = gradable_events(read_cut(bytes).shots)
   if events.is_empty() { fail ReadError.no_events }
   events
 }
 
 // Returns the key of the shot on each line that has picture, by the line's position from 0.
-pub fn read_line_keys(text: Str) -> Map<Size, List<Text>> {
-  cut = read_cut(text)
+pub fn read_line_keys(bytes: [u8]) -> Map<Size, List<Text>> {
+  cut = read_cut(bytes)
   Map.of(cut.placements, placement => (placement.line, cut.shots[placement.shot].key()))
 }
 
@@ -36,42 +36,24 @@ pub fn read_line_keys(text: Str) -> Map<Size, List<Text>> {
 type Cut { shots: List<Event> = [], placements: List<Placement> = [] }
 type Placement { line: Size, shot: Size }
 
-fn read_cut(text: Str) -> Cut {
+fn read_cut(bytes: [u8]) -> Cut {
   var cut = Cut {}, group = Group {}
-  for index, raw_line in text.replace("\r\n", "\n").replace("\r", "\n").lines() {
-    line = trim_line(raw_line)
-    if line.strip_prefix("*") is some(comment) {
-      if parse_comment(comment) is some(parsed) { group.add_comment(parsed) }
-    } else if line.get(0) is some('0'..='9') {
-      parsed = parse_event(line) else fail ReadError.bad_event(index + 1)
-      if group.number != parsed.event.number { group.finish(edit cut) }
-      group.add(parsed, index)
-    } else if is_title(line) {
-      group.finish(edit cut)
+  for position, line in lines_to_read(bytes) {
+    match line.kind {
+      :event => {
+        parsed = parse_event(line.text) else fail ReadError.bad_event(position + 1)
+        if group.number != parsed.event.number { group.finish(edit cut) }
+        group.add(parsed, position)
+      }
+      :note => if parse_comment(line.text) is some(comment) { group.add_comment(comment) }
+      // A title starts a list, so it ends any event above it.
+      :title => group.finish(edit cut)
+      :old_grade | :other => {}
     }
   }
 
   group.finish(edit cut)
   cut
-}
-
-// Lists that have been joined may each start with a byte-order mark, which is three characters in
-// Latin-1, or end with a Ctrl-Z.
-const join_marks: List<Text> = ["\u{feff}", "\u{ef}\u{bb}\u{bf}", "\x1a"]
-
-// Returns a line without the spaces around it, or the marks before it.
-pub fn trim_line(line: Str) -> Str {
-  var rest = unicode.trim(line)
-  while join_marks.first_where(mark => rest.starts_with(mark)) is some(mark) {
-    rest = unicode.trim(rest[mark.size..])
-  }
-
-  rest
-}
-
-// A title starts a list, so it ends any event above it.
-pub fn is_title(line: Str) -> Bool {
-  line.cut(':') is (name, some(_)) and name.trim().equals_no_case_ascii("TITLE")
 }
 
 // Leaves out black, lines with no length, and repeats.

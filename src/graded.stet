@@ -1,61 +1,19 @@
 // Makes the graded copy of an edit list. It works on bytes, so that nothing else is changed.
-import unicode
 import ./board { Board }
 import ./cdl { Correction }
 import ./edl
+import ./edl/lines { LineToCopy, leading_mark, lines_to_copy }
 import ./event { Event }
-import ./inputs { decode }
 
 // An edit list as it was read.
 pub type EditList {
   // A byte-order mark belongs to the file, so it stays even if the first line goes.
   mark: List<u8>,
-  lines: List<Line>,
+  lines: List<LineToCopy>,
 }
-
-// Only the last line may have an empty ending.
-type Line { text: List<u8>, ending: List<u8>, kind: Kind }
-
-// A note is any other comment, or an M2 line.
-type Kind = event | title | old_grade | note | other
-
-const byte_order_mark = "\u{feff}"
-const line_breaks = ascii_set("\r\n")
-const grade_labels: List<Text> = ["ASC_SOP", "ASC_SAT", "ASC_CC_XML"]
 
 pub fn EditList.new(bytes: [u8]) -> EditList {
-  mark_size = if bytes.starts_with(byte_order_mark) { byte_order_mark.size } else { 0 }
-  EditList { mark: copy bytes[..mark_size], lines: split_lines(bytes[mark_size..]) }
-}
-
-// A line ends with CR LF, LF or CR, as it does when the events are read.
-fn split_lines(bytes: [u8]) -> List<Line> {
-  claim result.flat_map(line => line.text + line.ending) == bytes
-
-  var lines = List<Line>(), start = 0
-  while start < bytes.size {
-    end = start + bytes[start..].find_in_or_end(line_breaks)
-    next = if bytes[end..].starts_with("\r\n") { end + 2 } else { min(end + 1, bytes.size) }
-    text = bytes[start..end]
-    lines.push(Line { text, ending: bytes[end..next], kind: kind_of(text) })
-    start = next
-  }
-
-  lines
-}
-
-fn kind_of(text: [u8]) -> Kind {
-  // A byte-order mark doesn't hide an old grade, even after its star.
-  decoded = decode(text.replace(byte_order_mark, ""))
-  line = edl.trim_line(decoded)
-  if line.strip_prefix("*") is some(comment) {
-    is_grade = grade_labels.any(label => unicode.trim(comment).starts_with_no_case_ascii(label))
-    return if is_grade { :old_grade } else { :note }
-  }
-
-  if line.get(0) is some('0'..='9') { return :event }
-  if edl.is_title(line) { return :title }
-  if line.words().first() == "M2" { :note } else { :other }
+  EditList { mark: leading_mark(bytes), lines: lines_to_copy(bytes) }
 }
 
 // What the list's new lines end with.
@@ -97,7 +55,7 @@ fn grades_by_event(board: Board) -> Map<List<Text>, Correction> {
 
 // Returns the grades to write, each by the position of the line that it follows.
 fn place_grades(
-  lines: [Line],
+  lines: [LineToCopy],
   keys: LineKeys,
   grades: Map<List<Text>, Correction>,
 ) -> Map<Size, Correction> {
@@ -148,18 +106,18 @@ spec fn grade_on(line: Size, keys: LineKeys, grades: Map<List<Text>, Correction>
 }
 
 // True if going down from `top` to `at` meets no new event line.
-spec fn is_under(lines: [Line], top: Int, at: Int) -> Bool {
+spec fn is_under(lines: [LineToCopy], top: Int, at: Int) -> Bool {
   0 <= top <= at < lines.size
     and every between in top + 1..=at { lines[between].kind is not :event }
 }
 
 // True if it meets no title either.
-spec fn is_in_event(lines: [Line], top: Int, at: Int) -> Bool {
+spec fn is_in_event(lines: [LineToCopy], top: Int, at: Int) -> Bool {
   is_under(lines, top, at) and every between in top + 1..=at { lines[between].kind is not :title }
 }
 
 // Returns the last note above the next event line or title, or else the event line itself.
-fn grade_position(lines: [Line], event: Size) -> Size {
+fn grade_position(lines: [LineToCopy], event: Size) -> Size {
   require event < lines.size
   claim is_in_event(lines, event, result) and (result == event or lines[result].kind is :note)
   claim every at in result + 1..lines.size {
@@ -196,7 +154,7 @@ fn EditList.write(self, placed: Map<Size, Correction>) -> List<u8> {
   bytes
 }
 
-spec fn kept_bytes(lines: [Line]) -> [u8] {
+spec fn kept_bytes(lines: [LineToCopy]) -> [u8] {
   lines.flat_map(line => if line.kind is :old_grade { [] } else { line.text + line.ending })
 }
 
@@ -210,7 +168,7 @@ pub fn EditList.is_copied_in(self, contents: [u8]) -> Bool {
   // In a list with mixed endings, a grade's CR may have run into the LF of a blank line.
   for edit line in other.lines {
     if line.kind is :old_grade and line.ending == "\r\n".bytes {
-      line = Line { text: [], ending: ['\n'], kind: :other }
+      line = LineToCopy { text: [], ending: ['\n'], kind: :other }
     }
   }
 
@@ -229,5 +187,5 @@ fn is_same_but_for_last_ending(a: [u8], b: [u8]) -> Bool {
 // False if leaving out the old grades would change the events that are read, as it can when they
 // have the list's only Latin-1.
 pub fn EditList.reads_the_same_without_grades(self, events: [Event]) -> Bool {
-  (edl.read_events(decode(@without_grades())) catch _ { return false }) == events
+  (edl.read_events(@without_grades()) catch _ { return false }) == events
 }

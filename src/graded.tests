@@ -1,3 +1,4 @@
+import ./encoding { decode }
 import ./report
 import ./resume
 
@@ -54,7 +55,7 @@ fn grade_lines(number: Int) -> List<Text> {
 
 // Returns a board with nothing paired, which has a grade for each event.
 fn board_for(bytes: [u8]) -> Board {
-  events = edl.read_events(decode(bytes)) catch e { panic("{e}") }
+  events = edl.read_events(bytes) catch e { panic("{e}") }
   Board.new(List.filled_by(events.size, number => correction(number)), events)
 }
 
@@ -63,7 +64,7 @@ fn pair_at(edit board: Board, at: Size) {
 }
 
 fn graded(bytes: [u8], board: Board) -> List<u8> {
-  keys = edl.read_line_keys(decode(bytes)) catch e { panic("{e}") }
+  keys = edl.read_line_keys(bytes) catch e { panic("{e}") }
   EditList.new(bytes).with_grades(keys, board)
 }
 
@@ -243,7 +244,7 @@ test "a list knows its own graded copy, however its endings are mixed" (
 test "a list reads differently without its old grades if they have its only Latin-1" {
   (name, is_same): (Str, Bool) = each(("Mara", true), ("Mára", false))
   bytes = concat(["{shot}\n* FROM CLIP NAME: {name}\n*ASC_CC_XML caf", [0xe9]])
-  events = edl.read_events(decode(bytes))
+  events = edl.read_events(bytes)
   expect EditList.new(bytes).reads_the_same_without_grades(events) == is_same
 }
 
@@ -273,12 +274,12 @@ test "marks before any lines change nothing that's read or graded, and are copie
   ]
   marked = List.filled_by(lines.size, at => marks[at].map(mark => mark.text).join("") + lines[at])
   input = encode(marked, ending, encoding)
-  expect edl.read_events(decode(input)) == edl.read_events(lines.join("\n"))
+  expect edl.read_events(input) == edl.read_events(lines.join("\n"))
 
   var board = board_for(input)
   for at in 0..2 { pair_at(edit board, at) }
   expected = marked[..3] + grade_lines(0) + marked[4..8] + grade_lines(1) + marked[8..]
   output = graded(input, board)
   expect output == encode(expected, ending, encoding) and EditList.new(input).is_copied_in(output)
-  expect edl.read_events(decode(output)) == edl.read_events(lines.join("\n"))
+  expect edl.read_events(output) == edl.read_events(lines.join("\n"))
 }

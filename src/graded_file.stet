@@ -32,13 +32,12 @@ Refusal is Shown {
 // Fails if the file may not be replaced. It changes nothing.
 pub fn GradedFile.open(file: cli.File, take others: OtherFiles, edit_bytes: [u8]) -> GradedFile {
   {
-    text = inputs.decode(edit_bytes)
     list = EditList.new(edit_bytes)
-    if not list.reads_the_same_without_grades(edl.read_events(text)) {
+    if not list.reads_the_same_without_grades(edl.read_events(edit_bytes)) {
       fail Refusal.mixed_encodings
     }
 
-    opened = GradedFile { file, others, list, keys: edl.read_line_keys(text) }
+    opened = GradedFile { file, others, list, keys: edl.read_line_keys(edit_bytes) }
     _ = opened.check()
     opened
   } catch e {

@@ -4,12 +4,13 @@ import io
 import ./board { Board }
 import ./cdl { Correction }
 import ./edl
+import ./encoding { decode }
 
 // Why the program can't start or finish, as it's told to the user.
 pub data Failure { message: LogLine }
 
 pub fn load_board(edit_list: cli.File, edit_bytes: [u8], grade_files: [cli.File]) -> Board {
-  events = edl.read_events(decode(edit_bytes)) catch e {
+  events = edl.read_events(edit_bytes) catch e {
     fail Failure { message: "can't read the edit list {edit_list}: {e}" }
   }
 
@@ -47,6 +48,3 @@ fn read_grade_file(file: cli.File) -> GradeFile {
 pub fn read_bytes(file: cli.File) -> List<u8> {
   io.read(file.path()) catch e { fail Failure { message: "{e}" } }
 }
-
-// Older editing systems write Latin-1.
-pub fn decode(bytes: [u8]) -> Text { bytes.utf8() else Text.from_latin1(bytes) }

@@ -63,7 +63,9 @@ pub fn is_number(word: Str) -> Bool {
 pub type Label = from_clip | to_clip | key_clip | scene
 pub data Comment { label: Label, value: Text }
 
-pub fn parse_comment(comment: Str) -> Comment? {
+// Returns none unless the line is a comment that gives a name or a scene.
+pub fn parse_comment(line: Str) -> Comment? {
+  comment = try line.strip_prefix("*")
   (name, some(value)) = comment.cut(':') else return none
   label: Label = match name.trim().upper_ascii() {
     "FROM CLIP NAME" => :from_clip
