@@ -8,7 +8,7 @@
 // - Reading takes the whole list to have one encoding. Copying decodes each line by itself, so
 //   that a line is of the same kind whichever others are left out.
 import unicode
-import ../encoding { decode, is_latin1 }
+import ../encoding { with_text }
 
 // A note is any other comment, or an M2 line.
 pub type Kind = event | title | old_grade | note | other
@@ -23,12 +23,15 @@ pub fn lines_to_read(bytes: [u8]) -> List<LineToRead> {
   // A grade is placed by the position that its event's line has here.
   claim result.size == lines_to_copy(bytes).size
 
-  has_latin1 = is_latin1(bytes)
-  split_lines(bytes).map(((raw, _)) => {
-    decoded = if has_latin1 { Text.from_latin1(raw) } else { decode(raw) }
-    text = trim_line(decoded)
-    LineToRead { text, kind: kind_of(text) }
+  is_utf8 = bytes.utf8() is not none
+  split_lines(bytes).map(((text, _)) => {
+    if is_utf8 { with_text(text, line_to_read) } else { line_to_read(Text.from_latin1(text)) }
   })
+}
+
+fn line_to_read(line: Str) -> LineToRead {
+  text = trim_line(line)
+  LineToRead { text, kind: kind_of(text) }
 }
 
 pub fn lines_to_copy(bytes: [u8]) -> List<LineToCopy> {
@@ -41,8 +44,8 @@ pub fn lines_to_copy(bytes: [u8]) -> List<LineToCopy> {
     invariant lines.flat_map(line => line.text + line.ending)
       == split[..done].flat_map(line => line.0 + line.1)
 
-    decoded = decode(text.replace(byte_order_mark, ""))
-    lines.push(LineToCopy { text, ending, kind: kind_of(trim_line(decoded)) })
+    kind = with_text(text.replace(byte_order_mark, ""), line => kind_of(trim_line(line)))
+    lines.push(LineToCopy { text, ending, kind })
   }
 
   lines
