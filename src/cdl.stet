@@ -21,56 +21,41 @@ pub fn Correction.key(self) -> List<Text> { [@identifier, @sop(), @saturation] }
 // Returns the file's grades in order. `file` is its name, without a folder.
 pub fn read_corrections(document: Str, file: Str) -> List<Correction> {
   found = read_elements(document)
-
-  // Both of these are keyed by the position of an element.
-  var corrections = Map<Size, Correction>(), media_names = Map<Size?, Text>()
-  for element in found {
-    if element.name == "MediaRef" and element.attributes.get("ref") is some(ref) {
-      media_names[element.parent] = ref.trim().split_in(path_separators).last() else ""
-    }
+  values = read_values(found) catch flaw {
+    fail scan.new(document).error_at(flaw.offset, flaw.message)
   }
 
-  // Each value that has been read, by the position of its grade and its own name.
-  var values = Map<(Size, Text), Text>()
+  media = media_names(found)
+  var corrections = List<Correction>()
   for position, element in found {
-    if element.name == "ColorCorrection" {
-      identifier = identifier_of(element, media_names.get(element.parent), file)
-      corrections[position] = Correction { identifier, file }
-    } else if element.name is "Slope" | "Offset" | "Power" | "Saturation" {
-      // A value that was skipped would silently turn a grade into no grade at all.
-      node = element.parent else fail misplaced(document, element)
-      owner = found[node].parent else fail misplaced(document, element)
-      edit correction = corrections.get(owner) else fail misplaced(document, element)
-      if not holds_values(found[node]) { fail misplaced(document, element) }
-      if element.prefix != found[owner].prefix or found[node].prefix != found[owner].prefix {
-        message =
-          "<{element.name}> and its node need the namespace prefix of their <ColorCorrection>"
-        fail scan.new(document).error_at(element.offset, message)
-      }
-
-      value = numbers(document, element, if element.name == "Saturation" { 1 } else { 3 })
-      if values.get_or_insert((owner, element.name), value) != value {
-        message = "<{element.name}> differs from an earlier one in its <ColorCorrection>"
-        fail scan.new(document).error_at(element.offset, message)
-      }
-
-      match element.name {
-        "Slope" => correction.slope = value
-        "Offset" => correction.offset = value
-        "Power" => correction.power = value
-        else => correction.saturation = value
-      }
-    } else if has_stray_numbers(found, element) {
-      message = "<{element.name}> has numbers, but isn't <Slope>, <Offset>, <Power> or <Saturation>"
-      fail scan.new(document).error_at(element.offset, message)
+    if not is_grade(element) { continue }
+    neutral = Correction {
+      identifier: identifier_of(element, media.get(element.parent), file),
+      file,
     }
+
+    corrections.push(with_values(neutral, values, position))
   }
 
   if corrections.is_empty() { fail scan.new(document).error("it has no <ColorCorrection>") }
-  corrections.values()
+  corrections
 }
 
+fn is_grade(element: Element) -> Bool { element.name == "ColorCorrection" }
+
 const path_separators = ascii_set("/\\")
+
+// Returns the file name in each element's last MediaRef, by that element's position.
+fn media_names(found: [Element]) -> Map<Size?, Text> {
+  var names = Map<Size?, Text>()
+  for element in found {
+    if element.name == "MediaRef" and element.attributes.get("ref") is some(ref) {
+      names[element.parent] = ref.trim().split_in(path_separators).last() else ""
+    }
+  }
+
+  names
+}
 
 // A grade that has lost its id goes by the media that it names, or else by its file.
 fn identifier_of(element: Element, media_name: Str?, file: Str) -> Text {
@@ -79,33 +64,90 @@ fn identifier_of(element: Element, media_name: Str?, file: Str) -> Text {
   file.cut_last('.').0
 }
 
-fn numbers(document: Str, element: Element, count: Size) -> Text {
+table ValueKind | tag: Str     | number_count: Size {
+  slope         | "Slope"      | 3
+  offset        | "Offset"     | 3
+  power         | "Power"      | 3
+  saturation    | "Saturation" | 1
+}
+
+// Each value's numbers, by its grade's position and its kind.
+type Values = Map<(Size, ValueKind), Text>
+
+fn with_values(take grade: Correction, values: Values, position: Size) -> Correction {
+  if values.get((position, :slope)) is some(slope) { grade.slope = slope }
+  if values.get((position, :offset)) is some(offset) { grade.offset = offset }
+  if values.get((position, :power)) is some(power) { grade.power = power }
+  if values.get((position, :saturation)) is some(saturation) { grade.saturation = saturation }
+  grade
+}
+
+// What's wrong with an element, and where that starts in the document.
+type Flaw { offset: Size, message: Text }
+
+fn flaw_in(element: Element, problem: Str) -> Flaw {
+  Flaw { offset: element.offset, message: "<{element.name}> {problem}" }
+}
+
+// Fails at the first flaw, since a value that was skipped would silently change its grade.
+fn read_values(found: [Element]) -> Values {
+  var values = Values()
+  for element in found {
+    if ValueKind.all.first_where(kind => kind.tag == element.name) is some(kind) {
+      grade = grade_of(found, element)
+      value = numbers(element, kind.number_count)
+      if values.get_or_insert((grade, kind), value) != value {
+        fail flaw_in(element, "differs from an earlier one in its <ColorCorrection>")
+      }
+    } else if not is_grade(element) and has_stray_numbers(found, element) {
+      fail flaw_in(element, "has numbers, but isn't <Slope>, <Offset>, <Power> or <Saturation>")
+    }
+  }
+
+  values
+}
+
+// Returns the position of a value's grade. It has to be directly in a node of that grade, of either
+// kind, and all three need the same prefix.
+fn grade_of(found: [Element], value: Element) -> Size {
+  if value.parent is some(node)
+      and node_kind(found[node]) is not none
+      and found[node].parent is some(grade)
+      and is_grade(found[grade]) {
+    if value.prefix == found[node].prefix == found[grade].prefix { return grade }
+    fail flaw_in(value, "and its node need the namespace prefix of their <ColorCorrection>")
+  }
+
+  fail flaw_in(value, "isn't in a node of a <ColorCorrection>")
+}
+
+fn numbers(element: Element, count: Size) -> Text {
   words = element.text.words().list()
   if words.size != count or words.any(word => word.to_float() is none) {
-    message = "<{element.name}> needs {count.with_noun("number", "numbers")}"
-    fail scan.new(document).error_at(element.offset, message)
+    fail flaw_in(element, "needs {count.with_noun("number", "numbers")}")
   }
 
   words.join(" ")
 }
 
-// True if the element holds only numbers, and is where a value belongs.
+// Some tools name the nodes as an edit list does. Both kinds hold a grade's values, but only a
+// standard one is refused for having other numbers.
+type NodeKind = standard | edit_list_style
+
+fn node_kind(element: Element) -> NodeKind? {
+  match element.name.lower_ascii() {
+    "sopnode" | "satnode" => :standard
+    "asc_sop" | "asc_sat" => :edit_list_style
+    else => none
+  }
+}
+
+// True if the element holds only numbers, and is a standard node or is directly in one.
 fn has_stray_numbers(found: [Element], element: Element) -> Bool {
-  is_in_node = is_node(element) or (element.parent is some(parent) and is_node(found[parent]))
-  is_in_node
+  is_in_standard_node = node_kind(element) is some(:standard)
+    or (element.parent is some(parent) and node_kind(found[parent]) is some(:standard))
+  is_in_standard_node
     and not element.name.ends_with("Description")
     and not element.text.is_blank()
     and element.text.words().all(word => word.to_float() is not none)
-}
-
-fn is_node(element: Element) -> Bool { element.name.lower_ascii() is "sopnode" | "satnode" }
-
-// Some tools name the nodes as an edit list does.
-fn holds_values(element: Element) -> Bool {
-  is_node(element) or element.name.lower_ascii() is "asc_sop" | "asc_sat"
-}
-
-fn misplaced(document: Str, element: Element) -> scan.ParseError {
-  message = "<{element.name}> isn't in a node of a <ColorCorrection>"
-  scan.new(document).error_at(element.offset, message)
 }

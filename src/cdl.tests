@@ -129,6 +129,11 @@ test "a description or another tool's note may hold numbers" {
   expect read_corrections(annotated, "a.ccc") == read_corrections(collection, "a.ccc")
 }
 
+test "a grade inside another's node is a grade, whatever text it has" {
+  inner = `<SOPNode><ColorCorrection id="b">2</ColorCorrection></SOPNode>`
+  expect identifiers("<ColorCorrection id='a'>{inner}</ColorCorrection>") == ["a", "b"]
+}
+
 test "a grade may repeat a value, but not contradict it" {
   same = collection.replace("</SOPNode>", "<Power>1 1 1.2</Power></SOPNode>")
   expect read_corrections(same, "a.ccc") == read_corrections(collection, "a.ccc")
