@@ -98,7 +98,8 @@ fn as_words(text: Str) -> Text {
   words
 }
 
-// Most characters are plain letters and digits, and it's slow to look those up.
+// Every punctuation mark and symbol ends a word, and not only the `ignored_marks`. Most characters
+// are plain letters and digits, and it's slow to look those up.
 fn ends_word(char: Char) -> Bool {
   char is not ('a'..='z' | '0'..='9')
     and (char.is_space() or unicode.is_punctuation_or_symbol(char))
@@ -134,21 +135,22 @@ pub fn highlights(grade: Grade, typed: Str, event: Event) -> Highlights {
   }
 }
 
-// Tools often join the reel and the clip into one identifier, in this order. All punctuation is
+// Tools often join the reel and the clip into one identifier, in this order. The ignored marks are
 // made alike, since `fuzzy` would take a name with a slash for a path, and favor its end.
-fn searched_text(event: Event) -> Text { replace_punctuation("{event.reel} {event.clip}", "_") }
+fn searched_text(event: Event) -> Text { replace_ignored_marks("{event.reel} {event.clip}", "_") }
 
-// Tools change case and punctuation, so neither has to match. A capital would make case count.
+// Neither case nor the ignored marks have to match. A capital would make case count.
 fn query_for(grade: Grade, typed: Str) -> Query {
   wanted = if typed.is_blank() { grade.correction.identifier[..] } else { typed }
   Query {
-    letters: fuzzy.query(replace_punctuation(unicode.lower(wanted), "")),
+    letters: fuzzy.query(replace_ignored_marks(unicode.lower(wanted), "")),
     fragments: wanted.words().map(fragment => as_words(fragment)),
   }
 }
 
-fn replace_punctuation(text: Str, replacement: Str) -> Text {
-  text.split_in(punctuation).list().join(replacement)
+fn replace_ignored_marks(text: Str, replacement: Str) -> Text {
+  text.split_in(ignored_marks).list().join(replacement)
 }
 
-const punctuation = ascii_set("_-./\\:~")
+// Tools swap these seven for each other, or drop them.
+const ignored_marks = ascii_set("_-./\\:~")

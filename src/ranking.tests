@@ -131,14 +131,14 @@ test "the events that have just the wanted reel or clip come first" (seed: Int) 
   names = similar_names(edit rng, marks[rng.below(marks.size)])
   (reel, clip) = names[rng.below(names.size)]
   name = each(reel, clip)
-  mangled = name.lower_ascii().split_in(punctuation).list().join(marks[rng.below(marks.size)])
+  mangled = name.lower_ascii().split_in(ignored_marks).list().join(marks[rng.below(marks.size)])
   board = board_of(mangled, names)
   is_exact = rank(board, board.grade_order[0], each("", mangled))
     .map(id => board.events.at(id).reel == name or board.events.at(id).clip == name)
   expect is_exact[0] and is_exact.reversed().is_sorted()
 }
 
-test "the kind of punctuation in a name never changes its rank" (seed: Int) {
+test "which of the ignored marks a name has never changes its rank" (seed: Int) {
   var rng = random.new(seed)
   names = similar_names(edit rng, "-")
   mixed = names.map(((reel, clip)) => (reel, clip.replace("-", marks[rng.below(marks.size)])))
@@ -146,7 +146,7 @@ test "the kind of punctuation in a name never changes its rank" (seed: Int) {
   expect ranked(board_of("x", mixed), 0, typed) == ranked(board_of("x", names), 0, typed)
 }
 
-test "each kind of punctuation is ignored" {
+test "none of the ignored marks has to match" {
   expect ranked(sample_board(), 2, "kit{each("_", "-", ".", "/", "\\", ":", "~")}clo") == "2"
 }
 
