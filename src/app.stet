@@ -141,16 +141,6 @@ pub fn App.fill_scene(edit self, grade: Id<Grade>) {
   }
 }
 
-pub fn App.fill_takes(edit self, grade: Id<Grade>) {
-  @make(:fill_takes(grade))
-
-  // Whatever is still ungraded was out of the share's reach.
-  left_out = @board().rest_of_takes(grade).size
-  if left_out > 0 and edit @notice is some(:done(text)) {
-    text.add(" Left out {left_out} outside its scene.")
-  }
-}
-
 pub fn App.ask_to_remove_grade(edit self, grade: Id<Grade>) {
   text = "Remove {@grade_name(grade)}, and any pairings that it has?"
   @question = Question { text, change: :remove_grade(grade) }
@@ -168,13 +158,13 @@ pub fn App.answer(edit self, is_yes: Bool) {
 
 pub fn App.make(edit self, change: Change) {
   // This comes first, since a removal takes its name with it.
-  description = @describe(change)
+  message = @message_for(change)
   @history.apply(change) catch refusal {
     @notice = :refused(explanation(refusal))
     return
   }
 
-  @notice = :done("{description}.")
+  @notice = :done(message)
   @picker = none
 
   // A shared grade stays selected, since it may have more events to go on.
@@ -191,7 +181,16 @@ pub fn App.undo(edit self) {
   }
 }
 
-// The board has to be as it was before the change.
+// Returns all that's said once the change is made. The board has to be as it was before it.
+fn App.message_for(self, change: Change) -> Text {
+  :fill_takes(grade) = change else return "{@describe(change)}."
+  added = @board().rest_of_takes_in_scene(grade).size
+  left_out = @board().rest_of_takes(grade).size - added
+  remark = if left_out > 0 { " Left out {left_out} outside its scene." } else { "" }
+  "{@describe_additions(grade, added)}.{remark}"
+}
+
+// Names a change, whether it's being made or undone. The board has to be as it was before it.
 fn App.describe(self, change: Change) -> Text {
   match change {
     :pair(grade, event) if @event_left_by(grade, event) is some(earlier) =>
@@ -202,13 +201,14 @@ fn App.describe(self, change: Change) -> Text {
     :share(grade, scene) => "Shared {@grade_name(grade)} across scene {scene}"
     :unshare(grade) => "Stopped sharing {@grade_name(grade)}"
     :fill_scene(grade) => "Attached {@grade_name(grade)} to the ungraded events in its scene"
-    :fill_takes(grade) => {
-      count = @board().rest_of_takes_in_scene(grade).size
-      "Attached {@grade_name(grade)} to {count} more {if count == 1 { "event" } else { "events" }}"
-    }
+    :fill_takes(grade) => @describe_additions(grade, @board().rest_of_takes_in_scene(grade).size)
     :remove_grade(grade) => "Removed {@grade_name(grade)}"
     :remove_event(event) => "Removed {@event_name(event)}"
   }
+}
+
+fn App.describe_additions(self, grade: Id<Grade>, count: Size) -> Text {
+  "Attached {@grade_name(grade)} to {count} more {if count == 1 { "event" } else { "events" }}"
 }
 
 // Returns the event that would lose the grade if it were paired with this one.

@@ -80,7 +80,10 @@ fn grade_keys(edit app: App, grade: Id<Grade>) {
   if ui.is_pressed(:char('f'), help: if is_shared { "fill" } else { "" }) { app.fill_scene(grade) }
 
   // With "take" as its help, a shared grade's keys would need 81 columns.
-  if ui.is_pressed(:char('t'), help: if is_paired { "add" } else { "" }) { app.fill_takes(grade) }
+  if ui.is_pressed(:char('t'), help: if is_paired { "add" } else { "" }) {
+    app.make(:fill_takes(grade))
+  }
+
   if is_paired and ui.is_pressed(:char('x'), help: "unpair") { app.make(:unpair_grade(grade)) }
   if ui.is_pressed(:char('d'), help: "remove") { app.ask_to_remove_grade(grade) }
 }
