@@ -3,10 +3,10 @@ import ./edl/fields { Label }
 const times = "01:00:00:00 01:00:05:00 10:00:00:00 10:00:05:00"
 const no_length = "01:00:05:00 01:00:05:00 10:00:05:00 10:00:05:00"
 
-// Returns the number, reel, clip and scene of each event.
-fn summary(lines: [Str]) -> List<Text> {
-  read_events(lines.join("\n"))
-    .map(event => "{event.number}|{event.reel}|{event.clip}|{event.scene else "-"}")
+// Returns the number, reel, clip and scene of each event, if the list has any.
+fn events_of(lines: [Text]) -> List<Text> {
+  events = read_events(lines.join("\n")) catch :no_events { [] }
+  events.map(event => "{event.number}|{event.reel}|{event.clip}|{event.scene else "-"}")
 }
 
 test "a cut is read with its comments, whatever the line endings" {
@@ -36,7 +36,7 @@ test "a cut is read with its comments, whatever the line endings" {
 
 test "a dissolve or a wipe is one event, named after the incoming clip" {
   transition = each("D 030", "W001 030")
-  expect summary([
+  expect events_of([
     "002 A001 V C {no_length}",
     "002 B002 V {transition} {times}",
     "* FROM CLIP NAME: outgoing",
@@ -45,7 +45,7 @@ test "a dissolve or a wipe is one event, named after the incoming clip" {
 }
 
 test "the incoming clip doesn't get the outgoing clip's scene" {
-  expect summary([
+  expect events_of([
     "002 A001 V C {no_length}",
     "002 B002 V D 030 {times}",
     "* FROM CLIP NAME: 12-1",
@@ -55,7 +55,7 @@ test "the incoming clip doesn't get the outgoing clip's scene" {
 }
 
 test "a crossfade in the sound doesn't rename the picture" {
-  expect summary([
+  expect events_of([
     "001 A001 V C {times}",
     "* FROM CLIP NAME: 12-1",
     "001 S001 A C {no_length}",
@@ -66,7 +66,7 @@ test "a crossfade in the sound doesn't rename the picture" {
 }
 
 test "black is left out, and doesn't take or give a name" {
-  expect summary([
+  expect events_of([
     "001 BL V C {no_length}",
     "001 A001 V D 030 {times}",
     "* FROM CLIP NAME: fades in",
@@ -79,7 +79,7 @@ test "black is left out, and doesn't take or give a name" {
 }
 
 test "sound is left out, along with its comments" {
-  expect summary([
+  expect events_of([
     "001 A001 AA/V C {times}",
     "002 MUSIC A2 C {times}",
     "* FROM CLIP NAME: theme.wav",
@@ -90,29 +90,30 @@ test "sound is left out, along with its comments" {
 }
 
 test "a reel's name may have spaces, even before a letter that could be a transition" {
-  expect summary(["1 DAY 2 V C {times}", "2 DAY 2 CAM C V C {times}", "3 CAM A C V K B {times}"])
+  expect events_of(["1 DAY 2 V C {times}", "2 DAY 2 CAM C V C {times}", "3 CAM A C V K B {times}"])
     == ["1|DAY 2||-", "2|DAY 2 CAM C||-", "3|CAM A C||-"]
 }
 
 test "an event that's listed twice counts once, but a number may be used again" {
-  expect summary(["1 A V C {times}", "1 A V C {times}", "1 B V C {times}"]) == ["1|A||-", "1|B||-"]
+  expect events_of(["1 A V C {times}", "1 A V C {times}", "1 B V C {times}"])
+    == ["1|A||-", "1|B||-"]
 }
 
 test "a line that's repeated above its name counts once" {
-  expect summary(["1 A V C {times}", "1 A V C {times}", "* FROM CLIP NAME: 12-1"])
+  expect events_of(["1 A V C {times}", "1 A V C {times}", "* FROM CLIP NAME: 12-1"])
     == ["1|A|12-1|12"]
 }
 
 test "a scene under the repeat of an event isn't lost" {
-  expect summary(["1 A V C {times}", "1 A V C {times}", "* SCENE: 4"]) == ["1|A||4"]
+  expect events_of(["1 A V C {times}", "1 A V C {times}", "* SCENE: 4"]) == ["1|A||4"]
 }
 
 test "a repeat with its own name, or a key over a background that's like it, is another event" {
   line = "1 A V C {times}"
-  expect summary([line, line, "* FROM CLIP NAME: a", "* FROM CLIP NAME: b"])
+  expect events_of([line, line, "* FROM CLIP NAME: a", "* FROM CLIP NAME: b"])
     == ["1|A|a|-", "1|A|b|-"]
-  expect summary([line, line, "* FROM CLIP NAME: a", "* FROM CLIP NAME: a"]) == ["1|A|a|-"]
-  expect summary(["1 A V K B {times}", "1 A V K 000 {times}", "* FROM CLIP NAME: a"])
+  expect events_of([line, line, "* FROM CLIP NAME: a", "* FROM CLIP NAME: a"]) == ["1|A|a|-"]
+  expect events_of(["1 A V K B {times}", "1 A V K 000 {times}", "* FROM CLIP NAME: a"])
     == ["1|A|a|-", "1|A||-"]
 }
 
@@ -122,7 +123,7 @@ test "of the scenes that are given for an event and its repeats, the first is ke
     "* FROM CLIP NAME: 9-1",
     if n > 1 { "* SCENE: {n}" } else { "" },
   ])
-  expect summary(lines.map(line => line[..])) == ["1|A|9-1|2"]
+  expect events_of(lines) == ["1|A|9-1|2"]
 }
 
 test "lines that differ in any one way are two events" {
@@ -137,15 +138,15 @@ test "lines that differ in any one way are two events" {
     line.replace("10:00:00:00 10:00:05:00", "10:00:20:00 10:00:25:00"),
     "{line}\n* FROM CLIP NAME: other",
   )
-  expect summary([line, "* FROM CLIP NAME: shot", other, "* FROM CLIP NAME: shot"]).size == 2
+  expect events_of([line, "* FROM CLIP NAME: shot", other, "* FROM CLIP NAME: shot"]).size == 2
 }
 
 test "a freeze frame has no source length, but it's in the cut" {
-  expect summary(["1 A V C 01:00:00:00 01:00:00:00 10:00:00:00 10:00:05:00"]) == ["1|A||-"]
+  expect events_of(["1 A V C 01:00:00:00 01:00:00:00 10:00:00:00 10:00:05:00"]) == ["1|A||-"]
 }
 
 test "black goes by any of its names, and other reels don't" {
-  expect summary(["1 {each("BL", "blk", "Black")} V C {times}", "2 BLUE V C {times}"])
+  expect events_of(["1 {each("BL", "blk", "Black")} V C {times}", "2 BLUE V C {times}"])
     == ["2|BLUE||-"]
 }
 
@@ -157,27 +158,28 @@ test "a line is read however a tool lays it out" {
     "1 A V KO 030 {times}",
     "1 A V C 01:00:00;00 01:00:05;00 10:00:00.00 10:00:05,00",
   )
-  expect summary([line, " * From Clip Name : shot", "*scene:4"]) == ["1|A|shot|4"]
+  expect events_of([line, " * From Clip Name : shot", "*scene:4"]) == ["1|A|shot|4"]
 }
 
 test "an empty comment says nothing" {
-  expect summary(["1 A V C {times}", "* FROM CLIP NAME: 12-3", "* SCENE:", "* TO CLIP NAME: "])
+  expect events_of(["1 A V C {times}", "* FROM CLIP NAME: 12-3", "* SCENE:", "* TO CLIP NAME: "])
     == ["1|A|12-3|12"]
 }
 
 test "a byte-order mark doesn't hide the first event" {
-  expect summary(["\u{feff}1 A V C {times}", "2 B V C {times}"]) == ["1|A||-", "2|B||-"]
+  expect events_of(["\u{feff}1 A V C {times}", "2 B V C {times}"]) == ["1|A||-", "2|B||-"]
 }
 
 test "nothing invisible hides a later event or comment, as where two lists were joined" {
   blank = each("\u{feff}", "\u{a0}", "\u{3000} ")
-  expect summary(["1 A V C {times}", "{blank}2 B V C {times}", "{blank}* FROM CLIP NAME: b"])
+  expect events_of(["1 A V C {times}", "{blank}2 B V C {times}", "{blank}* FROM CLIP NAME: b"])
     == ["1|A||-", "2|B|b|-"]
 }
 
 test "a scene comment comes before the slate" {
-  expect summary(["1 A V C {times}", "* FROM CLIP NAME: 12A-3"]) == ["1|A|12A-3|12"]
-  expect summary(["1 A V C {times}", "* SCENE: 9B", "* FROM CLIP NAME: 12A-3"]) == ["1|A|12A-3|9B"]
+  expect events_of(["1 A V C {times}", "* FROM CLIP NAME: 12A-3"]) == ["1|A|12A-3|12"]
+  expect events_of(["1 A V C {times}", "* SCENE: 9B", "* FROM CLIP NAME: 12A-3"])
+    == ["1|A|12A-3|9B"]
 }
 
 type Edit = cut | dissolve | fade_in | sound | black
@@ -209,14 +211,14 @@ test "every shot of a cut is read, in order, with its own name and scene" (entri
     }
   }
 
-  expect summary(lines.map(line => line[..])) == expected
+  expect events_of(lines) == expected
 }
 
 type Picture = cut | dissolve | dissolve_from_shot
 type Sound = silent | cut_beside | fade_beside | cut_below | fade_below
 data Layout { picture: Picture, sound: Sound, has_scenes: (Bool, Bool) }
 
-// Returns an edit list's lines, and the summary that they should give.
+// Returns an edit list's lines, and the events that they should give.
 fn laid_out(layouts: [Layout]) -> (List<Text>, List<Text>) {
   var lines: List<Text> = ["0 FIRST V C {times}"], expected: List<Text> = ["0|FIRST||-"]
   for index, layout in layouts {
@@ -252,7 +254,7 @@ fn laid_out(layouts: [Layout]) -> (List<Text>, List<Text>) {
 
 test "each clip's comments go to that clip, whatever else has its number" (layouts: List<Layout>) {
   (lines, expected) = laid_out(layouts)
-  expect summary(lines.map(line => line[..])) == expected
+  expect events_of(lines) == expected
 }
 
 test "repeating any event's line changes nothing" (layouts: List<Layout>) {
@@ -260,7 +262,7 @@ test "repeating any event's line changes nothing" (layouts: List<Layout>) {
   for at, line in lines {
     if line.starts_with("*") { continue }
     repeated = lines[..at] + [line] + lines[at..]
-    expect summary(repeated.map(each_line => each_line[..])) == expected
+    expect events_of(repeated) == expected
   }
 }
 
@@ -272,26 +274,26 @@ test "a damaged event is refused, with its line" {
     "002 A001 Q C {times}",
     "002 V C {times}",
   )
-  expect summary(["001 A001 V C {times}", line]) fails :bad_event(2)
+  expect events_of(["001 A001 V C {times}", line]) fails :bad_event(2)
 }
 
 expect read_events("") fails :no_events
-expect summary(["001 MUSIC A C {times}"]) fails :no_events
+expect read_events("001 MUSIC A C {times}") fails :no_events
 
 test "no text makes the reader panic" (reel: Text, clip: Text) {
-  _ = summary(["001 {reel} V C {times}", "* FROM CLIP NAME: {clip}"]) catch _ { [] }
+  _ = events_of(["001 {reel} V C {times}", "* FROM CLIP NAME: {clip}"]) catch _ { [] }
 }
 
 test "a key's foreground has its own name, and doesn't get the background's scene" {
-  lines = [
+  lines: List<Text> = [
     "001  A001C003 V  K B      09:12:04:10 09:12:10:10 01:00:00:00 01:00:06:00",
     "001  B001C004 V  K    000 09:58:11:02 09:58:17:02 01:00:00:00 01:00:06:00",
     "* FROM CLIP NAME: 12-1 Kitchen wide",
   ]
   (scene, key) = ("* SCENE: 20", "* KEY CLIP NAME: 14-2 Screen insert")
-  expect summary(lines[..] + [scene, key])
+  expect events_of(lines + [scene, key])
     == ["001|A001C003|12-1 Kitchen wide|20", "001|B001C004|14-2 Screen insert|14"]
-  expect summary(lines[..] + [key, scene])
+  expect events_of(lines + [key, scene])
     == ["001|A001C003|12-1 Kitchen wide|12", "001|B001C004|14-2 Screen insert|20"]
 }
 
@@ -363,7 +365,7 @@ test "each side of a key gets its own name and scene, however it's written" (
     }
   }
 
-  expect summary(lines.map(line => line[..])) == expected
+  expect events_of(lines) == expected
 }
 
 test "a key's name changes nothing where there's no key" (layouts: List<Layout>) {
@@ -372,7 +374,7 @@ test "a key's name changes nothing where there's no key" (layouts: List<Layout>)
     // It mustn't even come between a line and its repeat.
     repeat: List<Text> = if line.starts_with("*") { [] } else { [line] }
     named = lines[..=at] + ["* KEY CLIP NAME: 14-2"] + repeat + lines[at + 1..]
-    expect summary(named.map(each_line => each_line[..])) == expected
+    expect events_of(named) == expected
   }
 }
 
@@ -387,28 +389,28 @@ test "each line of a key may have its comments just below it" {
   ]
   scene = if lines[5].is_empty() { "-" } else { "2" }
   listed = each(lines, lines + lines)
-  expect summary(listed.map(line => line[..])) == ["1|A|a|1", "1|B|b|{scene}"]
+  expect events_of(listed) == ["1|A|a|1", "1|B|b|{scene}"]
 }
 
 test "with no key name, a key's scene is the foreground's unless that's black" {
   (back, name, scene) = ("1 A V K B {times}", "* FROM CLIP NAME: a", "* SCENE: 4")
-  expect summary([back, "1 B V K {times}", name, scene]) == ["1|A|a|-", "1|B||4"]
-  expect summary(["1 B V K {times}", back, name, scene]) == ["1|B||4", "1|A|a|-"]
-  expect summary([back, "1 BL V K {times}", name, scene]) == ["1|A|a|4"]
+  expect events_of([back, "1 B V K {times}", name, scene]) == ["1|A|a|-", "1|B||4"]
+  expect events_of(["1 B V K {times}", back, name, scene]) == ["1|B||4", "1|A|a|-"]
+  expect events_of([back, "1 BL V K {times}", name, scene]) == ["1|A|a|4"]
 }
 
 test "a key's name is ignored if only its background, or its sound, is keyed" {
-  lines = each(["1 A V K B {times}", ""], ["1 A V C {times}", "1 S A K 000 {times}"])
-  expect summary([lines[0], lines[1], "* KEY CLIP NAME: b"]) == ["1|A||-"]
+  lines: List<Text> = each(["1 A V K B {times}"], ["1 A V C {times}", "1 S A K 000 {times}"])
+  expect events_of(lines + ["* KEY CLIP NAME: b"]) == ["1|A||-"]
 }
 
 // Returns the position, reel and clip of each line that has picture.
-fn line_summary(lines: [Str]) -> List<Text> {
+fn shots_on_lines(lines: [Text]) -> List<Text> {
   read_line_keys(lines.join("\n")).map((line, key) => "{line}|{key[1]}|{key[2]}")
 }
 
 test "each picture line is found with its shot, and a sound line that's like it isn't" {
-  expect line_summary([
+  expect shots_on_lines([
     "TITLE: REEL 1",
     "1 A V C {times}",
     "1 A A C {times}",
@@ -430,7 +432,7 @@ test "identical lines take their names in order, and the first name has any extr
     (3, ["0|A|a", "1|A|b", "2|A|c"]),
   )
   named = lines + names[..count]
-  expect line_summary(named.map(line => line[..])) == expected
+  expect shots_on_lines(named) == expected
 }
 
 test "every event is on a line, and a repeat is the same shot" (layouts: List<Layout>) {
@@ -481,11 +483,6 @@ fn comment_lines(labels: [Label], owner: Str) -> List<Text> {
 // A comment that counts under any picture, as a key's name doesn't.
 type FirstLabel = Label where it is not :key_clip
 
-// The summary of a list that may have no events.
-fn events_of(lines: [Text]) -> List<Text> {
-  summary(lines.map(line => line[..])) catch :no_events { [] }
-}
-
 test "sound with comments of its own changes no picture, above it or below" (
   first: FirstLabel,
   rest: List<Label>,
@@ -516,8 +513,8 @@ test "in comments that it shares with sound, a picture takes only the first name
 
 test "a picture with an empty name doesn't take its sound's" {
   (picture, sound, empty) = ("1 A V C {times}", "1 S A C {times}", "* FROM CLIP NAME:")
-  above = each([picture, empty, sound], [picture, sound, empty])
-  expect summary([above[0], above[1], above[2], "* FROM CLIP NAME: theme.wav"]) == ["1|A||-"]
+  above: List<Text> = each([picture, empty, sound], [picture, sound, empty])
+  expect events_of(above + ["* FROM CLIP NAME: theme.wav"]) == ["1|A||-"]
 }
 
 type Outgoing = picture | black | no_line
@@ -619,7 +616,7 @@ test "two events with one number are read as they are with two, if comments part
 test "a name still reaches a key's background or a dissolve's outgoing line above a comment" {
   second = "1 {each("B", "BL")} V {each("K 000", "D 030")} {times}"
   first = "1 A V {if second.contains("K") { "K B" } else { "C" }} {times}"
-  expect summary([first, "* SCENE: 4", second, "* FROM CLIP NAME: a"])[0] == "1|A|a|4"
+  expect events_of([first, "* SCENE: 4", second, "* FROM CLIP NAME: a"])[0] == "1|A|a|4"
 }
 
 test "a key whose lines are listed twice above its comments counts once" (labels: List<Label>) {
