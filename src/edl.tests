@@ -1,13 +1,8 @@
-import ./edl/fields { Label }
-
-const times = "01:00:00:00 01:00:05:00 10:00:00:00 10:00:05:00"
-const no_length = "01:00:05:00 01:00:05:00 10:00:05:00 10:00:05:00"
-
-// Returns the number, reel, clip and scene of each event, if the list has any.
-fn events_of(lines: [Text]) -> List<Text> {
-  events = read_events(lines.join("\n")) catch :no_events { [] }
-  events.map(event => "{event.number}|{event.reel}|{event.clip}|{event.scene else "-"}")
+import ./edl/drawing {
+  Cut, Dissolve, Edit, Key, Picture, Sound, Style, comment_lines, draw, events_of, no_length,
+  sample_keys, sample_pictures, times,
 }
+import ./edl/fields { Label }
 
 test "a cut is read with its comments, whatever the line endings" {
   ending = each("\n", "\r\n", "\r")
@@ -182,87 +177,24 @@ test "a scene comment comes before the slate" {
     == ["1|A|12A-3|9B"]
 }
 
-type Edit = cut | dissolve | fade_in | sound | black
-data Entry { kind: Edit, has_name: Bool, has_scene: Bool }
-
-test "every shot of a cut is read, in order, with its own name and scene" (entries: List<Entry>) {
-  var lines: List<Text> = ["0 FIRST V C {times}"], expected: List<Text> = ["0|FIRST||-"]
-  for index, entry in entries {
-    number = index + 1
-    lines.append(match entry.kind {
-      :cut => ["{number} A V C {times}"]
-      :dissolve => [
-        "{number} B V C {no_length}",
-        "{number} A V D 030 {times}",
-        "* FROM CLIP NAME: outgoing",
-      ]
-      :fade_in => ["{number} BL V C {no_length}", "{number} A V D 030 {times}"]
-      :sound => ["{number} A A2 C {times}"]
-      :black => ["{number} BL V C {times}"]
-    })
-
-    name = if entry.has_name { "clip {number}" } else { "" }
-    lines.push(
-      "* {if entry.kind is :dissolve | :fade_in { "TO" } else { "FROM" }} CLIP NAME: {name}"
-    )
-    lines.push(if entry.has_scene { "* SCENE: {number}" } else { "* SCENE TO COME" })
-    if entry.kind is not (:sound | :black) {
-      expected.push("{number}|A|{name}|{if entry.has_scene { "{number}" } else { "-" }}")
-    }
-  }
-
-  expect events_of(lines) == expected
+fn expect_read_as_drawn(edits: [Edit]) {
+  list = draw(edits)
+  expect events_of(list.lines) == list.events
 }
 
-type Picture = cut | dissolve | dissolve_from_shot
-type Sound = silent | cut_beside | fade_beside | cut_below | fade_below
-data Layout { picture: Picture, sound: Sound, has_scenes: (Bool, Bool) }
-
-// Returns an edit list's lines, and the events that they should give.
-fn laid_out(layouts: [Layout]) -> (List<Text>, List<Text>) {
-  var lines: List<Text> = ["0 FIRST V C {times}"], expected: List<Text> = ["0|FIRST||-"]
-  for index, layout in layouts {
-    n = index + 1
-    is_cut = layout.picture is :cut
-    has_length = layout.picture is not :dissolve
-    lines.push("{n} A V C {if has_length { times } else { no_length }}")
-    if not is_cut { lines.push("{n} B V D 030 {times}") }
-
-    has_fade = layout.sound is :fade_beside | :fade_below
-    var sound: List<Text> = ["{n} S A C {times}"]
-    if has_fade { sound.push("{n} T A D 030 {times}") }
-    if layout.sound is :cut_beside | :fade_beside { lines.extend(sound) }
-
-    lines.push("* FROM CLIP NAME: a")
-    if layout.has_scenes.0 { lines.push("* SCENE: 1") }
-    if has_length {
-      expected.push("{n}|A|a|{if layout.has_scenes.0 { "1" } else { "-" }}")
-    }
-
-    if not is_cut {
-      lines.push("* TO CLIP NAME: b")
-      if layout.has_scenes.1 { lines.push("* SCENE: 2") }
-      expected.push("{n}|B|b|{if layout.has_scenes.1 { "2" } else { "-" }}")
-    }
-
-    if layout.sound is :cut_below | :fade_below { lines.append(sound + ["* FROM CLIP NAME: s"]) }
-    if layout.sound is :fade_below or (has_fade and is_cut) { lines.push("* TO CLIP NAME: t") }
-  }
-
-  (lines, expected)
+test "every shot of a list is read, in order, with its own name and scene" (edits: List<Edit>) {
+  expect_read_as_drawn(edits)
 }
 
-test "each clip's comments go to that clip, whatever else has its number" (layouts: List<Layout>) {
-  (lines, expected) = laid_out(layouts)
-  expect events_of(lines) == expected
+test "a cut's comments go to that clip, whatever else has its number" (cuts: List<(Cut, Style)>) {
+  expect_read_as_drawn(cuts.map(((cut, style)) => Edit { picture: :cut(cut), style }))
 }
 
-test "repeating any event's line changes nothing" (layouts: List<Layout>) {
-  (lines, expected) = laid_out(layouts.first_items(4))
-  for at, line in lines {
+test "repeating any event's line changes nothing" (edits: List<Edit>) {
+  list = draw(edits.first_items(4))
+  for at, line in list.lines {
     if line.starts_with("*") { continue }
-    repeated = lines[..at] + [line] + lines[at..]
-    expect events_of(repeated) == expected
+    expect events_of(list.lines[..at] + [line] + list.lines[at..]) == list.events
   }
 }
 
@@ -297,84 +229,19 @@ test "a key's foreground has its own name, and doesn't get the background's scen
     == ["001|A001C003|12-1 Kitchen wide|12", "001|B001C004|14-2 Screen insert|20"]
 }
 
-table BackgroundCode | text: Str {
-  apart              | "K B"
-  joined             | "KB"
-  faded              | "K B (F)"
-}
-
-table ForegroundCode | text: Str {
-  key_in             | "K 000"
-  bare               | "K"
-  key_out            | "K O 030"
-  joined             | "KO 030"
-}
-
-data KeyLayout {
-  codes: (BackgroundCode, ForegroundCode),
-  is_black: (Bool, Bool),
-  has_foreground_first: Bool,
-  has_key_name_first: Bool,
-  // Before the two names, between them and after them.
-  has_scenes: (Bool, Bool, Bool),
-  has_sound: Bool,
-  repeats_lines: Bool,
-  shares_number_with_cut: Bool,
-}
-
 test "each side of a key gets its own name and scene, however it's written" (
-  layouts: List<KeyLayout>,
+  keys: List<(Key, Style)>,
 ) {
-  var lines: List<Text> = ["0 FIRST V C {times}"], expected: List<Text> = ["0|FIRST||-"]
-  for index, layout in layouts {
-    n = index + 1
-    (before, between, after) = layout.has_scenes
-    var sides = [
-      (layout.is_black.0, "A", layout.codes.0.text, "back|{if between { "2" } else { "-" }}"),
-      (
-        layout.is_black.1,
-        "B",
-        layout.codes.1.text,
-        "front|{if after { "3" } else if before { "1" } else { "-" }}",
-      ),
-    ]
-    if layout.has_foreground_first { sides.reverse() }
-    for (is_black, reel, code, name_and_scene) in sides {
-      line = "{n} {if is_black { "BL" } else { reel }} V {code} {times}"
-      lines.append(if layout.repeats_lines { [line, line] } else { [line] })
-      if not is_black { expected.push("{n}|{reel}|{name_and_scene}") }
-    }
-
-    if layout.has_sound { lines.push("{n} S A C {times}") }
-    var names = ["* FROM CLIP NAME: back", "* KEY CLIP NAME: front"]
-    if layout.has_key_name_first { names.reverse() }
-    if before { lines.push("* SCENE: 1") }
-    lines.push(names[0])
-    if between { lines.push("* SCENE: 2") }
-    lines.push(names[1])
-    if after { lines.push("* SCENE: 3") }
-
-    if layout.shares_number_with_cut {
-      lines.append([
-        "{n} C V C {times}",
-        "* FROM CLIP NAME: cut",
-        "* SCENE: 4",
-        "* KEY CLIP NAME: x",
-      ])
-      expected.push("{n}|C|cut|4")
-    }
-  }
-
-  expect events_of(lines) == expected
+  expect_read_as_drawn(keys.map(((key, style)) => Edit { picture: :key(key), style }))
 }
 
-test "a key's name changes nothing where there's no key" (layouts: List<Layout>) {
-  (lines, expected) = laid_out(layouts.first_items(4))
-  for at, line in lines {
+test "a key's name changes nothing where there's no key" (edits: List<Edit>) {
+  list = draw(edits.filter(drawn => drawn.picture is not :key(_)).first_items(4))
+  for at, line in list.lines {
     // It mustn't even come between a line and its repeat.
     repeat: List<Text> = if line.starts_with("*") { [] } else { [line] }
-    named = lines[..=at] + ["* KEY CLIP NAME: 14-2"] + repeat + lines[at + 1..]
-    expect events_of(named) == expected
+    named = list.lines[..=at] + ["* KEY CLIP NAME: 14-2"] + repeat + list.lines[at + 1..]
+    expect events_of(named) == list.events
   }
 }
 
@@ -435,49 +302,13 @@ test "identical lines take their names in order, and the first name has any extr
   expect shots_on_lines(named) == expected
 }
 
-test "every event is on a line, and a repeat is the same shot" (layouts: List<Layout>) {
-  (lines, _) = laid_out(layouts.first_items(4))
+test "every event is on a line, and a repeat is the same shot" (edits: List<Edit>) {
+  lines = draw(edits.first_items(4)).lines
   doubled = lines.flat_map(line => List.filled(if line.starts_with("*") { 1 } else { 2 }, line))
   keys = read_line_keys(lines.join("\n")).values()
-  expect read_events(lines.join("\n")).all(event => keys.has(event.key()))
+  events = read_events(lines.join("\n")) catch :no_events { [] }
+  expect events.all(event => keys.has(event.key()))
   expect read_line_keys(doubled.join("\n")).values() == keys.flat_map(key => List.filled(2, key))
-}
-
-// The ways that picture is written under one number. Each line is a reel, a track and a transition.
-table Shape        | lines: Str {
-  cut              | "A V C"
-  repeated_cut     | "A V C, A V C"
-  two_cuts         | "A V C, B V C"
-  black            | "BL V C"
-  dissolve         | "A V C, B V D 030"
-  wipe             | "A V C, B V W001 030"
-  fade_in          | "BL V C, B V D 030"
-  fade_out         | "A V C, BL V D 030"
-  incoming_only    | "B V D 030"
-  key              | "A V K B, B V K 000"
-  foreground_first | "B V K 000, A V K B"
-  black_key        | "A V K B, BL V K 000"
-  key_over_black   | "BL V K B, B V K 000"
-}
-
-table SoundShape | lines: Str {
-  cut            | "S A C"
-  two_tracks     | "S A C, S A2 C"
-  crossfade      | "S AA C, T AA D 030"
-}
-
-fn event_lines(lines: Str) -> List<Text> { lines.split(',').map(line => "1 {line} {times}") }
-
-table comment_start(label: Label) -> Str {
-  :from_clip => "* FROM CLIP NAME:"
-  :to_clip   => "* TO CLIP NAME:"
-  :key_clip  => "* KEY CLIP NAME:"
-  :scene     => "* SCENE:"
-}
-
-// Each comment's value is its owner and its position, so it shows where it came from.
-fn comment_lines(labels: [Label], owner: Str) -> List<Text> {
-  List.filled_by(labels.size, at => "{comment_start(labels[at])} {owner}{at}")
 }
 
 // A comment that counts under any picture, as a key's name doesn't.
@@ -486,20 +317,20 @@ type FirstLabel = Label where it is not :key_clip
 test "sound with comments of its own changes no picture, above it or below" (
   first: FirstLabel,
   rest: List<Label>,
-  sound_shape: SoundShape,
+  sound_kind: Sound,
   sound_labels: List<Label>,
 ) {
   labels: List<Label> = [first] + rest.first_items(4)
-  picture = event_lines(each(Shape.all).lines) + comment_lines(labels, "picture")
-  sound = event_lines(sound_shape.lines) + comment_lines(sound_labels + [first], "sound")
+  picture = each(sample_pictures).lines() + comment_lines(labels, "picture")
+  sound = sound_kind.lines() + comment_lines(sound_labels + [first], "sound")
   expect events_of(each(picture + sound, sound + picture)) == events_of(picture)
 }
 
 test "in comments that it shares with sound, a picture takes only the first name of each kind" (
   labels: List<Label>,
-  sound_shape: SoundShape,
+  sound_kind: Sound,
 ) {
-  (picture, sound) = (event_lines(each(Shape.all).lines), event_lines(sound_shape.lines))
+  (picture, sound) = (each(sample_pictures).lines(), sound_kind.lines())
   comments = comment_lines(labels, "shared")
   var own = List<Text>()
   for at, label in labels {
@@ -517,72 +348,22 @@ test "a picture with an empty name doesn't take its sound's" {
   expect events_of(above + ["* FROM CLIP NAME: theme.wav"]) == ["1|A||-"]
 }
 
-type Outgoing = picture | black | no_line
-type SceneCount = Int where 0 <= it <= 2
-
-data DissolveLayout {
-  outgoing: Outgoing,
-  is_to_black: Bool,
-  is_wipe: Bool,
-  // Before the two names, between them and after them.
-  scene_counts: (SceneCount, SceneCount, SceneCount),
-  has_comments_below_each_line: Bool,
-  shares_number_with_cut: Bool,
-  is_listed_twice: Bool,
-}
-
 test "each side of a dissolve gets only its own scenes, even if the other is black or missing" (
-  layout: DissolveLayout,
+  dissolves: List<(Dissolve, Style)>,
 ) {
-  (before, between, after) = layout.scene_counts
-  scenes = [("before", before), ("between", between), ("after", after)].map(
-    ((owner, count)) => comment_lines(List.filled(count, Label.scene), owner)
-  )
-  outgoing_line: List<Text> = match layout.outgoing {
-    :picture => event_lines("A V C")
-    :black => event_lines("BL V C")
-    :no_line => []
-  }
-
-  reel = if layout.is_to_black { "BL" } else { "B" }
-  incoming_line = event_lines("{reel} V {if layout.is_wipe { "W001" } else { "D" }} 030")
-  outgoing_comments = ["* FROM CLIP NAME: out"] + scenes[1]
-  incoming_comments = ["* TO CLIP NAME: in"] + scenes[2]
-  var lines = if layout.has_comments_below_each_line and not outgoing_line.is_empty() {
-    outgoing_line + outgoing_comments + incoming_line + scenes[0] + incoming_comments
-  } else {
-    outgoing_line + incoming_line + scenes[0] + outgoing_comments + incoming_comments
-  }
-
-  if layout.is_listed_twice { lines = lines + lines }
-
-  outside = if after > 0 {
-    "after{after - 1}"
-  } else if before > 0 {
-    "before{before - 1}"
-  } else {
-    "-"
-  }
-
-  outgoing_scene = if between > 0 { "between0" } else if layout.is_to_black { outside } else { "-" }
-  var expected = List<Text>()
-  if layout.shares_number_with_cut {
-    lines = event_lines("C V C") + ["* FROM CLIP NAME: cut", "* SCENE: 4"] + lines
-    expected.push("1|C|cut|4")
-  }
-
-  if layout.outgoing is :picture { expected.push("1|A|out|{outgoing_scene}") }
-  if not layout.is_to_black { expected.push("1|B|in|{outside}") }
-  expect events_of(lines) == expected
+  expect_read_as_drawn(dissolves.map(((dissolve, style)) => Edit {
+    picture: :dissolve(dissolve),
+    style,
+  }))
 }
 
 test "two lists that are joined have just the events of each, whatever is in the heading" (
-  shapes: (Shape, Shape),
+  pictures: (Picture, Picture),
   labels: (List<Label>, List<Label>),
   heading: List<Label>,
 ) {
-  first = event_lines(shapes.0.lines) + comment_lines(labels.0, "first")
-  second = (event_lines(shapes.1.lines) + comment_lines(labels.1, "second")).map(
+  first = pictures.0.lines() + comment_lines(labels.0, "first")
+  second = (pictures.1.lines() + comment_lines(labels.1, "second")).map(
     line => line.replace("10:00:", "11:00:")
   )
   title: Text = each("TITLE: REEL 2", "TITLE:", " Title : 2", "\u{feff}TITLE:   A: B")
@@ -595,19 +376,19 @@ test "an event that's listed again below its comments counts once" (
   rest: List<Label>,
 ) {
   labels: List<Label> = [first] + rest.first_items(4)
-  lines = event_lines(each(Shape.all).lines) + comment_lines(labels, "own")
+  lines = each(sample_pictures).lines() + comment_lines(labels, "own")
   expect events_of(lines + lines + lines) == events_of(lines)
 }
 
 test "two events with one number are read as they are with two, if comments part them" (
-  shapes: (Shape, Shape),
+  pictures: (Picture, Picture),
   first: FirstLabel,
   labels: (List<Label>, List<Label>),
 ) {
   // The line above a dissolve is its outgoing clip's, so that would be one event.
-  if shapes.1 is :incoming_only { return }
-  above = event_lines(shapes.0.lines) + comment_lines([first] + labels.0, "above")
-  below = (event_lines(shapes.1.lines) + comment_lines(labels.1, "below")).map(
+  if pictures.1 is :dissolve(Dissolve { outgoing: :no_line, .. }) { return }
+  above = pictures.0.lines() + comment_lines([first] + labels.0, "above")
+  below = (pictures.1.lines() + comment_lines(labels.1, "below")).map(
     line => line.replace("10:00:", "11:00:")
   )
   expect events_of(above + below) == events_of(above) + events_of(below)
@@ -620,9 +401,7 @@ test "a name still reaches a key's background or a dissolve's outgoing line abov
 }
 
 test "a key whose lines are listed twice above its comments counts once" (labels: List<Label>) {
-  key = event_lines(
-    each(Shape.key, Shape.foreground_first, Shape.black_key, Shape.key_over_black).lines
-  )
+  key = each(sample_keys).lines()
   var kinds = List<Label>()
   for label in labels { kinds.push_unique(label) }
   comments = comment_lines(kinds, "own")
