@@ -104,12 +104,16 @@ table Filler | text: Str                        | is_note: Bool | is_kept: Bool 
   unknown    | "M20 >>> SOURCE A"               | false         | true
 }
 
-type Edit = cut | repeated | dissolve | key | cut_with_sound | sound | black | first_again
+// Event lines with one number. They have no names or scenes, since those are for the reader's
+// tests.
+type LineSet = cut | repeated | dissolve | key | cut_with_sound | sound | black | first_again
 type Fate = paired | unmatched | removed
-data Entry { edit_kind: Edit, fates: (Fate, Fate), fillers: (List<Filler>, List<Filler>) }
 
-// Returns an entry's event lines, each with its event's position. New events start at `next`.
-fn event_lines(kind: Edit, number: Int, next: Size) -> List<(Text, Size?)> {
+// For each of its one or two lines, what becomes of the event, and the other lines below it.
+data GradingCase { line_set: LineSet, fates: (Fate, Fate), fillers: (List<Filler>, List<Filler>) }
+
+// Returns a set's lines, each with its event's position. New events start at `next`.
+fn lines_with_events(kind: LineSet, number: Int, next: Size) -> List<(Text, Size?)> {
   cut = "{number} A V C {times}"
   match kind {
     :cut => [(cut, next)]
@@ -126,18 +130,18 @@ fn event_lines(kind: Edit, number: Int, next: Size) -> List<(Text, Size?)> {
   }
 }
 
-// A drawn list, what becomes of each of its events, and the graded list that the ticket asks for.
-data Drawn { lines: List<Text> = [], fates: List<Fate> = [], expected: List<Text> = [] }
+// A drawn list, what becomes of each of its events, and the graded list that it should give.
+data GradedDrawing { lines: List<Text> = [], fates: List<Fate> = [], expected: List<Text> = [] }
 
-fn draw(entries: [Entry]) -> Drawn {
-  var drawn = Drawn {}
-  for number, entry in entries {
-    kind = if number == 0 { Edit.cut } else { entry.edit_kind }
-    for side, (line, event) in event_lines(kind, number, drawn.fates.size) {
+fn draw_graded(cases: [GradingCase]) -> GradedDrawing {
+  var drawn = GradedDrawing {}
+  for number, case in cases {
+    kind = if number == 0 { LineSet.cut } else { case.line_set }
+    for side, (line, event) in lines_with_events(kind, number, drawn.fates.size) {
       (fate, fillers) = if side == 0 {
-        (entry.fates.0, entry.fillers.0)
+        (case.fates.0, case.fillers.0)
       } else {
-        (entry.fates.1, entry.fillers.1)
+        (case.fates.1, case.fillers.1)
       }
 
       if event == drawn.fates.size { drawn.fates.push(fate) }
@@ -177,12 +181,12 @@ fn encode(lines: [Text], ending: Ending, encoding: Encoding) -> List<u8> {
 }
 
 test "a drawn list gets just its pairs' grades, and the same report resumes on it" (
-  first: Entry,
-  rest: List<Entry>,
+  first: GradingCase,
+  rest: List<GradingCase>,
   ending: Ending,
   encoding: Encoding,
 ) {
-  drawn = draw([first] + rest.first_items(6))
+  drawn = draw_graded([first] + rest.first_items(6))
   input = encode(drawn.lines, ending, encoding)
   var board = board_for(input)
   for at, fate in reverse drawn.fates {
