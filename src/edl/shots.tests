@@ -71,6 +71,11 @@ test "each side of a dissolve gets only its own scenes, even if the other is bla
   }))
 }
 
+test "an empty name doesn't erase the incoming clip's" {
+  lines = Picture.dissolve(Dissolve {}).lines() + ["* TO CLIP NAME: b", "* TO CLIP NAME:"]
+  expect events_of(lines) == ["1|A||-", "1|B|b|-"]
+}
+
 // Keys
 
 test "a key's foreground has its own name, and doesn't get the background's scene" {
@@ -195,6 +200,18 @@ test "a repeat with its own name, or a key over a background that's like it, is 
     == ["1|A|a|-", "1|A||-"]
 }
 
+test "a repeat with its own name has only the scenes below that name" {
+  line = "1 A V C {times}"
+  expect events_of([
+    line,
+    line,
+    "* FROM CLIP NAME: a",
+    "* SCENE: 1",
+    "* FROM CLIP NAME: b",
+    "* SCENE: 2",
+  ]) == ["1|A|a|1", "1|A|b|2"]
+}
+
 test "repeating any event's line changes nothing" (edits: List<Edit>) {
   list = draw(edits.first_items(4))
   for at, line in list.lines {
@@ -246,6 +263,18 @@ test "a name still reaches a key's background or a dissolve's outgoing line abov
   second = "1 {each("B", "BL")} V {each("K 000", "D 030")} {times}"
   first = "1 A V {if second.contains("K") { "K B" } else { "C" }} {times}"
   expect events_of([first, "* SCENE: 4", second, "* FROM CLIP NAME: a"])[0] == "1|A|a|4"
+}
+
+test "a line above a dissolve is still its outgoing clip's if both give it the same name" {
+  name = "* FROM CLIP NAME: a"
+  lines: List<Text> = ["1 A V C {times}", name, "1 B V D 030 {times}", name]
+  expect events_of(lines + ["* SCENE: 4", "* TO CLIP NAME: b"]) == ["1|A|a|4", "1|B|b|-"]
+}
+
+test "a key above a dissolve isn't its outgoing clip" {
+  key = Picture.key(Key {}).lines() + ["* FROM CLIP NAME: a"]
+  expect events_of(key + ["1 C V D 030 {times}", "* FROM CLIP NAME: c"])
+    == ["1|A|a|-", "1|B||-", "1|C|c|-"]
 }
 
 test "two lists that are joined have just the events of each, whatever is in the heading" (
