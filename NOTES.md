@@ -23,9 +23,9 @@ Reading an edit list
 - An event that's listed twice, with the same number, names and timecodes, counts once, with the first scene that's given for it. So does a line or a key that's repeated at once, unless it has a clip name of its own. Identical lines take different names in order, and the first name has any extra lines. If they share their comments with sound, it has them all.
 - In a clip name, 12A is in scene 12, since the letter is a setup. A comment is taken as it's written, so there 12A and 12 differ. A name that starts with a date with a whole year, such as `07.01.2027` or `2027-01-07`, gives no scene.
 - Sound shares a picture's comments if it has the same number and no name or scene comment comes between their lines, whichever is first. An empty name or scene comment counts for that, and an empty name counts as the first of its kind.
-- In a dissolve or a wipe, the outgoing clip has the first scene between the two names, and no later one replaces it. If that clip is black or has no line, the scene goes to no event. In a fade to black with none between its names, a scene anywhere else is the picture's.
+- In a dissolve or a wipe, the outgoing clip has the first scene between the two names, and no later one replaces it. If that clip is black or has no line, the scene goes to no event. Anywhere else a scene is the incoming clip's, or in a fade to black with none between its names, the picture's.
 - A key's foreground is the latest `K`, `K O` or `KO` picture line above the comments, in their event, whether it's above its background or below. With no such line, `* KEY CLIP NAME:` is ignored. A foreground that's black and has no name leaves its scene to the background.
-- If each line of a dissolve or a key has its own comments just below it, a scene is that line's.
+- If each line has its own comments just below it, a scene below a key's line is that line's, and one below a dissolve's incoming line isn't between the names.
 - If a number is used again below a name or scene comment, the later comments don't reach the lines above, except for a dissolve's outgoing line or a key's background. A line that already has another name isn't the outgoing clip's.
 - A `TITLE:` line, in any case, ends the event above it. Comments between it and the next event line belong to no event.
 - Byte-order marks and Ctrl-Z bytes at the start of a line are passed over, in either encoding, so a Ctrl-Z doesn't end the list.

@@ -78,7 +78,7 @@ Each of these could cost you a grade or some work.
 - **An event line that doesn't start with a digit is skipped,** with no warning. That may be `O02` for `002`, or a line that's commented out with `*`. Its scene goes to the event above, and so may its name.
 - **A scene comment can reach the wrong event, and `f` and `t` trust it.** One that's written above its event, like a heading, goes to the event before, or to none if it's in a list's heading. In a dissolve with only one name, it goes to the incoming clip.
 - **A picture can take a name or a scene that was written for its sound,** if the two share their comments. To keep them apart, put the picture's comments just below its own line.
-- **A scene that's guessed from a name can be wrong.** `101_12_3` gives scene 101, even if that's an episode, and `27-01-07` gives 27, `5D_01` 5 and `2.39 matte` 2. `12-3B` and `12-3*` give none, so `f` passes over them in silence. A `* SCENE:` comment overrides the name.
+- **A scene that's guessed from a name can be wrong.** `101_12_3` gives scene 101, even if that's an episode. `27-01-07`, `5D_01` and `2.39 matte` are taken for slates too, in scenes 27, 5 and 2. `12-3B` and `12-3*` give no scene, so `f` passes over them in silence. A `* SCENE:` comment overrides the name.
 - **Comments with no `*` aren't understood, and nor are wrapped comments.** A name with no `*` is ignored, and a wrapped one loses its end. An old grade with no `*` stays in the graded list, and so does the second line of a wrapped one.
 - **Only UTF-8 and Latin-1 are understood.** The curly quotes and dashes of Windows-1252 become control characters, and UTF-16 isn't read. One Latin-1 byte makes a whole file Latin-1, so a UTF-8 `Café` in it becomes `CafÃ©`.
 - **`--graded` refuses some lists that mix encodings,** before the screen opens. If the names are in UTF-8 and the only Latin-1 is in old grade comments, the names would read differently in the copy, and the CSV wouldn't resume on it. Delete those comments from the list before you start pairing.
